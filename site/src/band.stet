@@ -1,0 +1,88 @@
+// All of a tongue's alarms, the clock that they share, and the full chorus that wins the game.
+import ./alarm { Alarm }
+import ./beat { is_on_beat, ticks_per_bar, ticks_per_beat }
+
+pub type Band {
+  pub readonly alarms: List<Alarm>,
+  // The ticks that have passed.
+  pub readonly clock: Int = 0,
+  // The ticks in a row for which every alarm has rung. A whole bar of them is a full chorus.
+  pub readonly together: Int = 0,
+}
+  claim @clock >= 0 and 0 <= @together <= ticks_per_bar
+  claim if @together > 0 {
+    every alarm in @alarms { alarm.phase == :ringing }
+  }
+
+pub fn Band.new(take alarms: List<Alarm>) -> Band { Band { alarms } }
+
+pub fn Band.is_in_chorus(self) -> Bool { @together == ticks_per_bar }
+
+pub fn Band.ringing_count(self) -> Int { @alarms.count(alarm => alarm.phase == :ringing) }
+
+// Lets one tick pass. `crowds` has the number of sparks in each alarm's ring.
+pub fn Band.tick(edit self, crowds: [Int]) {
+  require crowds.size == @alarms.size
+  spec before = old self
+  claim @clock == before.clock + 1 and @alarms.size == before.alarms.size
+
+  // Nobody joins between beats, or without enough sparks.
+  claim every i in 0..@alarms.size {
+    if @alarms[i].phase == :ringing and before.alarms[i].phase != :ringing {
+      @clock % ticks_per_beat == 0 and crowds[i] >= @alarms[i].need
+    }
+  }
+
+  // Nobody fades by more than a shade, so nobody goes numb from full color.
+  claim every i in 0..@alarms.size { @alarms[i].vigor() >= before.alarms[i].vigor() - 1 }
+
+  // A chorus can't be lost once it's won. Until then, one silent alarm starts the count over.
+  claim if before.is_in_chorus() {
+    @is_in_chorus()
+  } else if @alarms.all(alarm => alarm.phase == :ringing) {
+    @together == before.together + 1
+  } else {
+    @together == 0
+  }
+
+  @clock += 1
+  if @is_in_chorus() { return }
+
+  var alarms = @alarms
+  for i in 0..alarms.size { alarms[i].tick(crowds[i], is_on_beat(@clock)) }
+  @together = if alarms.all(alarm => alarm.phase == :ringing) { @together + 1 } else { 0 }
+  @alarms = alarms
+}
+
+pub fn Band.refresh(edit self, index: Int) {
+  require 0 <= index < @alarms.size
+  claim @alarms.size == old @alarms.size and @alarms[index].is_fresh()
+
+  @alarms[index].refresh()
+}
+
+// Wherever the clock stands, a band whose alarms are fresh and crowded wins within five beats.
+// Nothing calls this. It is here for its claim.
+pub fn after_five_beats(start: Band, crowds: [Int]) -> Band {
+  require crowds.size == start.alarms.size
+  require every i in 0..crowds.size {
+    start.alarms[i].is_fresh() and crowds[i] >= start.alarms[i].need
+  }
+
+  claim result.is_in_chorus()
+
+  spec first_beat = ticks_per_beat - start.clock % ticks_per_beat
+  var band = start
+  for passed in 0..5 * ticks_per_beat {
+    invariant band.clock == start.clock + passed and band.alarms.size == crowds.size
+    invariant every i in 0..crowds.size {
+      crowds[i] >= band.alarms[i].need and band.alarms[i].energy >= 6 * ticks_per_beat - passed
+    }
+
+    invariant band.is_in_chorus() or band.together > passed - first_beat
+
+    band.tick(crowds)
+  }
+
+  band
+}

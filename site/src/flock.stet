@@ -1,0 +1,55 @@
+// All the sparks on the tongue. Only this file can add or remove one.
+import random { Rng }
+import ./density { Density }
+import ./plane { Circle, Point, direction, origin }
+import ./spark { Spark }
+import ./tongue
+
+// Most of a spill lands within this distance, and the rest stray much farther.
+const spill_radius = 150.0
+const stray_share = 0.1
+
+// How hard a hollow pulls on a spark that's at its rim.
+const hollow_pull = 0.9
+
+pub type Flock { pub readonly sparks: List<Spark> = [] }
+
+pub fn Flock.new() -> Flock { Flock {} }
+
+pub fn Flock.spill(count: Size, from: Point, edit rng: Rng) -> Flock {
+  claim result.sparks.size == count
+
+  var flock = Flock()
+  for _ in 0..count {
+    range = if rng.chance(stray_share) { 3.0 * spill_radius } else { spill_radius }
+    throw = direction(rng.float())
+    landing = tongue.nearest(from + throw * (range * rng.float().sqrt()), margin: 10.0)
+    flock.sparks.push(Spark { ..Spark(from, edit rng), landing })
+  }
+
+  flock
+}
+
+pub fn Flock.count_in(self, circle: Circle) -> Int {
+  @sparks.count(spark => circle.has(spark.position))
+}
+
+// Lets one tick pass. `hollows` are dips in the cloth, which keep a herd from drifting out.
+pub fn Flock.tick(edit self, fidget: F64, hollows: [Circle]) {
+  claim @sparks.size == old @sparks.size
+
+  var crush = Density()
+  for spark in @sparks { crush.add(spark.position) }
+  company = crush.blurred()
+
+  for edit spark in @sparks {
+    urge = spark.herd_urge(crush, company) + downhill(spark.position, hollows)
+    spark.steer(urge, fidget)
+    spark.move()
+  }
+}
+
+fn downhill(point: Point, hollows: [Circle]) -> Point {
+  hollow = hollows.first_where(circle => circle.has(point)) else return origin
+  (hollow.center - point) * (hollow_pull / hollow.radius)
+}

@@ -2,6 +2,7 @@
 import random { Rng }
 import ./density { Density }
 import ./plane { Circle, Point, direction, origin }
+import ./ripple { Ripple }
 import ./spark { Spark }
 import ./tongue
 
@@ -35,7 +36,7 @@ pub fn Flock.count_in(self, circle: Circle) -> Int {
 }
 
 // Lets one tick pass. `hollows` are dips in the cloth, which keep a herd from drifting out.
-pub fn Flock.tick(edit self, fidget: F64, hollows: [Circle]) {
+pub fn Flock.tick(edit self, fidget: F64, hollows: [Circle], ripple: Ripple?) {
   claim @sparks.size == old @sparks.size
 
   var crush = Density()
@@ -45,6 +46,7 @@ pub fn Flock.tick(edit self, fidget: F64, hollows: [Circle]) {
   for edit spark in @sparks {
     urge = spark.herd_urge(crush, company) + downhill(spark.position, hollows)
     spark.steer(urge, fidget)
+    if ripple is some(fold) { fold.push(edit spark) }
     spark.move()
   }
 }

@@ -4,7 +4,7 @@ import ./plane { distance }
 const middle: Point = vec2(430.0, 520.0)
 
 fn settle(edit flock: Flock, ticks: Int) {
-  for _ in 0..ticks { flock.tick(1.0, []) }
+  for _ in 0..ticks { flock.tick(1.0, [], none) }
 }
 
 fn settled_flock(from: Point = middle) -> Flock {

@@ -55,3 +55,18 @@ fn downhill(point: Point, hollows: [Circle]) -> Point {
   hollow = hollows.first_where(circle => circle.has(point)) else return origin
   (hollow.center - point) * (hollow_pull / hollow.radius)
 }
+
+// Throws every spark into the air, to come down anywhere on the tongue.
+pub fn Flock.scatter(edit self, edit rng: Rng) {
+  claim @sparks.size == old @sparks.size
+
+  for edit spark in @sparks { spark.landing = tongue.anywhere(edit rng) }
+}
+
+// Removes every spark in the circle, and no other.
+pub fn Flock.quench(edit self, circle: Circle) {
+  claim identical(@sparks, (old @sparks).filter(spark => not circle.has(spark.position)))
+  claim @sparks.size == old @sparks.size - old @count_in(circle) and @count_in(circle) == 0
+
+  @sparks.retain(spark => not circle.has(spark.position))
+}

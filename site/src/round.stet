@@ -6,8 +6,14 @@ import ./band { Band }
 import ./beat { ticks_per_beat }
 import ./flock { Flock }
 import ./pepper { Pepper, Seat, sparks_per_bite }
-import ./plane { Point }
+import ./plane { Circle, Point }
 import ./ripple { Ripple }
+
+pub const dollop_radius = 58.0
+pub const soaking_ticks = ticks_per_beat
+
+// A spoonful of yogurt, which puts out sparks until it has soaked in.
+pub data Dollop { circle: Circle, ticks_left: Int = soaking_ticks }
 
 pub type Round {
   pub readonly pepper: Pepper,
@@ -16,12 +22,16 @@ pub type Round {
   pub readonly band: Band,
   pub readonly flock: Flock = Flock(),
   pub readonly ripple: Ripple? = none,
+  pub readonly dollop: Dollop? = none,
   pub readonly is_bitten: Bool = false,
+  // How many sparks yogurt has put out.
+  pub readonly quenched: Int = 0,
   rng: Rng,
 }
   claim @band.alarms.size == @seats.size
-  // There's only ever one chili.
-  claim @flock.sparks.size == if @is_bitten { 1000 } else { 0 }
+  // There's only ever one chili. Each of its sparks is on the tongue, or went to the yogurt.
+  claim @quenched >= 0
+  claim @flock.sparks.size + @quenched == if @is_bitten { 1000 } else { 0 }
 
 // A pepper always spills the same way, so that two tries at it can be compared.
 pub fn Round.new(pepper: Pepper) -> Round {
@@ -35,6 +45,13 @@ pub fn Round.spark_count(self) -> Int { @flock.sparks.size }
 // How many sparks are inside each ring.
 pub fn Round.crowds(self) -> List<Int> { @seats.map(seat => @flock.count_in(seat.ring())) }
 
+pub fn Round.sparks_needed(self) -> Int { @seats.sum(seat => seat.need) }
+
+// Whether yogurt has left too few sparks to fill every ring.
+pub fn Round.is_too_cool(self) -> Bool {
+  @is_bitten and not @band.is_in_chorus() and @spark_count() < @sparks_needed()
+}
+
 pub fn Round.bite(edit self) {
   claim if old @is_bitten { identical(self, old self) } else { @spark_count() == 1000 }
 
@@ -45,7 +62,9 @@ pub fn Round.bite(edit self) {
 
 // Lets one tick pass. `hand` is where the player is pressing on the cloth, if anywhere.
 pub fn Round.tick(edit self, hand: Point?) {
-  claim @spark_count() == old @spark_count()
+  claim @spark_count() <= old @spark_count()
+  claim if old @dollop is none { @spark_count() == old @spark_count() and @dollop is none }
+  claim if old @dollop is some(dollop) { @flock.count_in(dollop.circle) == 0 }
   claim every i, alarm in @band.alarms {
     before = (old @band).alarms[i]
     has_joined = alarm.phase == :ringing and before.phase != :ringing
@@ -54,6 +73,15 @@ pub fn Round.tick(edit self, hand: Point?) {
 
   @ripple = hand.map(point => dragged(@ripple, point))
   @flock.tick(@pepper.fidget, @seats.map(Seat.ring), @ripple)
+  if @dollop is some(dollop) {
+    @quench(dollop.circle)
+    @dollop = if dollop.ticks_left > 1 {
+      Dollop { ..dollop, ticks_left: dollop.ticks_left - 1 }
+    } else {
+      none
+    }
+  }
+
   @band.tick(@crowds())
 }
 
@@ -61,4 +89,38 @@ fn dragged(ripple: Ripple?, hand: Point) -> Ripple {
   var moved = ripple else Ripple { center: hand }
   moved.follow(hand)
   moved
+}
+
+pub fn Round.gulp_water(edit self) {
+  claim @spark_count() == old @spark_count()
+  claim identical(@band, old @band) and identical(@dollop, old @dollop)
+
+  @flock.scatter(edit @rng)
+}
+
+// Yogurt refreshes an alarm only if it covers the middle of its ring. Otherwise a dab on the rim
+// would be a rescue with no price.
+pub fn Round.spoon_yogurt(edit self, center: Point) {
+  spec spoonful = Circle { center, radius: dollop_radius }
+  claim @spark_count() == old @spark_count() - old @flock.count_in(spoonful)
+  claim @flock.count_in(spoonful) == 0
+  claim every i, seat in @seats {
+    if spoonful.has(seat.ring().center) {
+      @band.alarms[i].is_fresh()
+    } else {
+      @band.alarms[i] == (old @band).alarms[i]
+    }
+  }
+
+  circle = Circle { center, radius: dollop_radius }
+  @dollop = Dollop { circle }
+  @quench(circle)
+  for i, seat in @seats {
+    if circle.has(seat.ring().center) { @band.refresh(i) }
+  }
+}
+
+fn Round.quench(edit self, circle: Circle) {
+  @quenched += @flock.count_in(circle)
+  @flock.quench(circle)
 }

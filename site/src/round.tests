@@ -1,5 +1,5 @@
 import vectors { vec2 }
-import ./plane { Circle }
+import ./tongue
 
 fn idle(edit round: Round, beats: Int) {
   for _ in 0..beats * 24 { round.tick(none) }
@@ -54,4 +54,78 @@ test "a herd that's parked just outside a ring waits there" {
   drag(edit round, vec2(455.0, 450.0), spot.center)
   idle(edit round, 40)
   expect round.flock.count_in(spot) >= 70 and round.band.ringing_count() == 0
+}
+
+// The touchy whistle has been crowded until it went numb.
+fn overwhelmed() -> Round {
+  var round = bitten(:cayenne)
+  drag(edit round, vec2(455.0, 420.0), vec2(560.0, 810.0))
+  idle(edit round, 20)
+  expect round.band.alarms[3].phase == :numb
+  round
+}
+
+test "water flings the heat everywhere, which lets a numb alarm rest" {
+  var round = overwhelmed()
+  round.gulp_water()
+  idle(edit round, 2)
+  for center in [vec2(190.0, 290.0), vec2(670.0, 290.0), vec2(430.0, 560.0), vec2(430.0, 860.0)] {
+    expect 35 <= round.flock.count_in(Circle { center, radius: 100.0 }) <= 100
+  }
+
+  idle(edit round, 3)
+  expect round.spark_count() == 1000 and round.band.alarms[3].phase == :quiet
+}
+
+test "yogurt rescues a numb alarm at once, and costs the sparks that it touches" {
+  var round = overwhelmed()
+  center = vec2(560.0, 810.0)
+  touched = round.flock.sparks.count(spark => (spark.position - center).length() <= 58.0)
+  round.spoon_yogurt(center)
+  expect touched > 70 and round.spark_count() == 1000 - touched
+  expect round.band.alarms[3].phase == :quiet
+}
+
+test "a dab of yogurt on the rim rescues nothing" {
+  var round = overwhelmed()
+  round.spoon_yogurt(vec2(460.0, 810.0))
+  expect round.band.alarms[3].phase == :numb
+}
+
+test "yogurt is harmless once it has soaked in" {
+  var round = bitten(:jalapeno)
+  round.spoon_yogurt(vec2(430.0, 520.0))
+  idle(edit round, 1)
+  left = round.spark_count()
+  drag(edit round, vec2(330.0, 520.0), vec2(530.0, 520.0))
+  expect round.spark_count() == left
+}
+
+test "too much yogurt leaves too few sparks for a chorus" {
+  var round = bitten(:ghost)
+  for x in [340.0, 430.0, 520.0] {
+    expect not round.is_too_cool()
+    round.spoon_yogurt(vec2(x, 560.0))
+  }
+
+  round.spoon_yogurt(vec2(430.0, 470.0))
+  expect round.sparks_needed() == 590 and round.is_too_cool()
+}
+
+type Move = sweep(x: i16, y: i16) | water | yogurt(x: i16, y: i16)
+
+test "whatever the player does, every spark stays on the tongue" (moves: [Move; 4]) {
+  var round = Round(:ghost)
+  round.bite()
+  for move in moves {
+    match move {
+      :sweep(x, y) => drag(edit round, vec2(430.0, 560.0), vec2(F64(x), F64(y)), ticks: 2)
+      :water => round.gulp_water()
+      :yogurt(x, y) => round.spoon_yogurt(vec2(F64(x), F64(y)))
+    }
+  }
+
+  expect round.flock.sparks.all(
+    spark => (spark.position - tongue.nearest(spark.position)).length() < 1e-9
+  )
 }

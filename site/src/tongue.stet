@@ -1,4 +1,5 @@
 // The shape of the tongue: straight sides from the teeth down, and then a round tip.
+import random { Rng }
 import vectors { vec2 }
 import ./plane { Point, at_most }
 
@@ -24,6 +25,14 @@ pub fn nearest(point: Point, margin: F64 = 0.0) -> Point {
   y = max(point.y, F64(root) + margin)
   spine = vec2(F64(middle), min(y, F64(curve_start)))
   spine + at_most(vec2(point.x, y) - spine, F64(half_width) - margin)
+}
+
+pub fn anywhere(edit rng: Rng) -> Point {
+  loop {
+    x = rng.between(middle - half_width, middle + half_width)
+    y = rng.between(root, curve_start + half_width)
+    if holds(x, y, 0) { return vec2(F64(x), F64(y)) }
+  }
 }
 
 expect holds(140, 240, 50) and holds(430, 915, 50)

@@ -1,0 +1,85 @@
+// A computer player. It only drags the ripple, with one hand and at a person's pace, so when it
+// wins it has shown that the tongue can be won.
+import ./errand { Errand }
+import ./plane { Circle, Point, at_most, distance }
+import ./round { Round }
+
+const reaching_speed = 18.0
+const dragging_speed = 10.0
+const pause_ticks = 8
+
+// It fetches this many more sparks than it needs, since some drop off on the way.
+const spare_sparks = 30
+
+type Step = thinking | reaching(Errand) | dragging(Point) | pausing(ticks_left: Int)
+
+pub type Bandleader {
+  pub readonly hand: Point,
+  waiting_places: List<Circle>,
+  step: Step = :pausing(3 * pause_ticks),
+  // Once every herd is waiting in its place, it sweeps the parked ones in.
+  is_finale: Bool = false,
+}
+
+pub fn Bandleader.new(round: Round) -> Bandleader {
+  Bandleader { hand: round.pepper.bite_point(), waiting_places: errand.waiting_places(round) }
+}
+
+// Moves its hand for one tick, and returns where it's pressing, if anywhere.
+pub fn Bandleader.play(edit self, round: Round) -> Point? {
+  match @step {
+    :thinking => if @plan(round) is some(next) { @step = :reaching(next) }
+    :reaching(next) => if @approach(next.from, reaching_speed) { @step = :dragging(next.to) }
+    :dragging(goal) => if @approach(goal, dragging_speed) { @step = :pausing(pause_ticks) }
+    :pausing(left) => @step = if left > 0 { :pausing(left - 1) } else { :thinking }
+  }
+
+  if @step is :dragging(_) | :pausing(_) { @hand } else { none }
+}
+
+// Returns true once the hand is there.
+fn Bandleader.approach(edit self, goal: Point, speed: F64) -> Bool {
+  @hand += at_most(goal - @hand, speed)
+  distance(@hand, goal) < 1.0
+}
+
+fn Bandleader.plan(edit self, round: Round) -> Errand? {
+  if round.flock.sparks.any(spark => spark.landing is not none) { return none }
+
+  if round.band.alarms.any(alarm => alarm.phase == :numb) {
+    @is_finale = false
+  } else if @neediest(round) is none {
+    @is_finale = true
+  }
+
+  if @rescue(round) is some(rescue) { return rescue }
+
+  index = try @neediest(round)
+  goals = @goals(round)
+  errand.fetch(round, goals[index], @shortfall(round, index) + spare_sparks, goals)
+}
+
+fn Bandleader.goals(self, round: Round) -> List<Circle> {
+  if @is_finale { round.seats.map(seat => seat.ring()) } else { @waiting_places }
+}
+
+// Drags a herd back out of a touchy ring that it has got into too soon.
+fn Bandleader.rescue(self, round: Round) -> Errand? {
+  if @is_finale { return none }
+
+  index = try round.seats.find_where(
+    seat => seat.is_touchy() and round.flock.count_in(seat.ring()) >= seat.need
+  )
+  Errand { from: round.seats[index].ring().center, to: @waiting_places[index].center }
+}
+
+// The touchiest herds are the first to be parked, since that starts no clock, and the last to go
+// in.
+fn Bandleader.neediest(self, round: Round) -> Int? {
+  short = List.filled_by(round.seats.size, i => i).filter(i => @shortfall(round, i) > 0)
+  short.max_by(i => (round.seats[i].is_touchy() and not @is_finale, round.seats[i].stamina))
+}
+
+fn Bandleader.shortfall(self, round: Round, index: Int) -> Int {
+  round.seats[index].need - round.flock.count_in(@goals(round)[index])
+}

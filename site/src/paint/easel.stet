@@ -1,0 +1,36 @@
+// Keeps the canvas sharp at any size, and paints each frame on it.
+import browser
+import ../pepper { Pepper }
+import ../round { Round }
+import ../tongue { picture_height, picture_width }
+import ./mouth
+import ./pen { Pen, offscreen }
+
+// The mouth is slow to paint, so it's kept in `backdrop` until the size or the pepper changes.
+pub type Easel { pen: Pen, backdrop: HTMLCanvasElement, pepper: Pepper }
+
+pub fn Easel.new(pen: Pen, pepper: Pepper) -> Easel {
+  width = sharp_width(pen.canvas)
+  scale = F64(width) / picture_width
+  height = (picture_height * scale).to_int_clamped()
+  pen.canvas.width = width
+  pen.canvas.height = height
+
+  backdrop = offscreen(width, height)
+  for each_pen in [pen, backdrop] { each_pen.scale(scale, F64(height) / picture_height) }
+  mouth.draw(backdrop, pepper)
+  Easel { pen, backdrop: backdrop.canvas, pepper }
+}
+
+fn sharp_width(canvas: HTMLCanvasElement) -> Int {
+  (F64(canvas.client_width) * window.device_pixel_ratio).to_int_clamped(100, 1800)
+}
+
+pub fn Easel.paint(edit self, round: Round) {
+  if round.pepper != @pepper or sharp_width(@pen.canvas) != @backdrop.width {
+    self = Easel(@pen, round.pepper)
+  }
+
+  @pen.clear_rect(0, 0, picture_width, picture_height)
+  @pen.draw_image(@backdrop, 0, 0, picture_width, picture_height)
+}

@@ -1,0 +1,56 @@
+// Short ways to say what every drawing says to the canvas.
+import browser
+import math { tau }
+import ../plane { Point }
+import ./dye { Dye }
+
+pub type Pen = CanvasRenderingContext2D
+
+// A canvas that isn't on the page, for what's painted once and stamped often.
+pub fn offscreen(width: Int, height: Int) -> Pen {
+  canvas = document.create_element("canvas")
+  canvas.width = width
+  canvas.height = height
+  canvas.get_context("2d") else panic("a new canvas has a 2D context")
+}
+
+pub fn fill(pen: Pen, dye: Dye, opacity: F64 = 1.0) {
+  pen.fill_style = dye.css(opacity: opacity)
+  pen.fill()
+}
+
+pub fn stroke(pen: Pen, dye: Dye, width: F64, opacity: F64 = 1.0) {
+  pen.stroke_style = dye.css(opacity: opacity)
+  pen.line_width = width
+  pen.line_cap = :round
+  pen.line_join = :round
+  pen.stroke()
+}
+
+// Strokes the path as a row of round dots.
+pub fn stipple(pen: Pen, dye: Dye, size: F64, spacing: F64, opacity: F64 = 1.0) {
+  pen.save()
+  pen.set_line_dash([0.0, spacing])
+  stroke(pen, dye, size, opacity: opacity)
+  pen.restore()
+}
+
+pub fn circle(pen: Pen, center: Point, radius: F64) {
+  pen.begin_path()
+  pen.arc(center.x, center.y, radius, 0, tau)
+}
+
+pub fn polygon(pen: Pen, corners: [Point]) {
+  pen.begin_path()
+  for corner in corners { pen.line_to(corner.x, corner.y) }
+  pen.close_path()
+}
+
+// Draws with the origin moved to `place`, and the axes turned clockwise.
+pub fn placed(pen: Pen, place: Point, turns: F64, draw: fn()) {
+  pen.save()
+  pen.translate(place.x, place.y)
+  pen.rotate(turns * tau)
+  draw()
+  pen.restore()
+}

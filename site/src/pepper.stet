@@ -1,21 +1,24 @@
 // The peppers, from mild to fierce, and the tongue that goes with each.
 import vectors { vec2 }
 import ./alarm { Need, Stamina }
+import ./beat { ticks_per_beat }
 import ./plane { Circle, Point }
 import ./player { Player }
 import ./tongue
 
 pub const sparks_per_bite = 1000
 
-// `fidget` is how fast its sparks dart about when they're left alone.
-pub table Pepper | title: Str      | fidget: F64 {
-  jalapeno       | "Jalapeño"      | 0.7
-  cayenne        | "Cayenne"       | 0.8
-  piri_piri      | "Piri-piri"     | 0.9
-  scotch_bonnet  | "Scotch bonnet" | 1.0
-  fatalii        | "Fatalii"       | 1.1
-  ghost          | "Ghost pepper"  | 1.2
+// `tempo` is in beats a minute. `fidget` is how fast its sparks dart about when they're left alone.
+pub table Pepper | title: Str      | tempo: Int | fidget: F64 {
+  jalapeno       | "Jalapeño"      | 100        | 0.7
+  cayenne        | "Cayenne"       | 108        | 0.8
+  piri_piri      | "Piri-piri"     | 114        | 0.9
+  scotch_bonnet  | "Scotch bonnet" | 120        | 1.0
+  fatalii        | "Fatalii"       | 126        | 1.1
+  ghost          | "Ghost pepper"  | 132        | 1.2
 }
+
+pub fn Pepper.tick_seconds(self) -> F64 { 60.0 / F64(@tempo * ticks_per_beat) }
 
 // Where one alarm sits on the tongue, and what it's like.
 pub data Seat { player: Player, x: Int, y: Int, need: Need, stamina: Stamina }

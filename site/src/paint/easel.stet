@@ -3,11 +3,12 @@ import browser
 import ../pepper { Pepper }
 import ../round { Round }
 import ../tongue { picture_height, picture_width }
+import ./embers { Embers }
 import ./mouth
 import ./pen { Pen, offscreen }
 
 // The mouth is slow to paint, so it's kept in `backdrop` until the size or the pepper changes.
-pub type Easel { pen: Pen, backdrop: HTMLCanvasElement, pepper: Pepper }
+pub type Easel { pen: Pen, backdrop: HTMLCanvasElement, embers: Embers, pepper: Pepper }
 
 pub fn Easel.new(pen: Pen, pepper: Pepper) -> Easel {
   width = sharp_width(pen.canvas)
@@ -19,18 +20,20 @@ pub fn Easel.new(pen: Pen, pepper: Pepper) -> Easel {
   backdrop = offscreen(width, height)
   for each_pen in [pen, backdrop] { each_pen.scale(scale, F64(height) / picture_height) }
   mouth.draw(backdrop, pepper)
-  Easel { pen, backdrop: backdrop.canvas, pepper }
+  Easel { pen, backdrop: backdrop.canvas, embers: Embers(), pepper }
 }
 
 fn sharp_width(canvas: HTMLCanvasElement) -> Int {
   (F64(canvas.client_width) * window.device_pixel_ratio).to_int_clamped(100, 1800)
 }
 
-pub fn Easel.paint(edit self, round: Round) {
+// `progress` is how far this frame is from one tick to the next, from 0 to 1.
+pub fn Easel.paint(edit self, round: Round, progress: F64) {
   if round.pepper != @pepper or sharp_width(@pen.canvas) != @backdrop.width {
     self = Easel(@pen, round.pepper)
   }
 
   @pen.clear_rect(0, 0, picture_width, picture_height)
   @pen.draw_image(@backdrop, 0, 0, picture_width, picture_height)
+  @embers.draw(@pen, round.flock.sparks, progress)
 }

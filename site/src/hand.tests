@@ -1,0 +1,53 @@
+import test_tabs { css, wait }
+import ./playing {
+  big_drum, bite, color_at, drag, glide, lower_flock, on_screen, open_game, shows_herd, tongue,
+}
+
+with test_tabs
+
+test "the tongue is indigo until a bite spills red sparks on it" {
+  set_time_limit(120s)
+  tab = open_game()
+  color = color_at(tab, lower_flock)
+  expect color.b > color.r + 40
+  bite(tab)
+  expect shows_herd(tab, lower_flock) and not tab.is_visible("Take a bite")
+}
+
+test "dragging herds the sparks, and hovering doesn't" {
+  set_time_limit(120s)
+  tab = open_game()
+  bite(tab)
+  glide(tab, lower_flock, big_drum)
+  expect not shows_herd(tab, big_drum)
+  drag(tab, lower_flock, big_drum)
+  expect shows_herd(tab, big_drum)
+}
+
+test "a second finger neither takes the ripple nor drops it" {
+  set_time_limit(120s)
+  tab = open_game()
+  bite(tab)
+  start = on_screen(tab, lower_flock)
+  tab.finger_down(tongue, start.x, start.y)
+  tab.finger_down(tongue, 100.0, 200.0, finger: 2)
+  wait(200ms)
+  tab.finger_up(finger: 2)
+  for step in 1..=8 {
+    pixel = on_screen(tab, lower_flock.mix(big_drum, F64(step) / 8.0))
+    tab.finger_move(tongue, pixel.x, pixel.y)
+    wait(200ms)
+  }
+
+  expect shows_herd(tab, big_drum)
+}
+
+test "a touch that's interrupted lets go of the ripple" {
+  set_time_limit(120s)
+  tab = open_game()
+  bite(tab)
+  tab.finger_down(tongue, 100.0, 200.0)
+  tab.cancel_touch()
+  drag(tab, lower_flock, big_drum)
+  expect shows_herd(tab, big_drum)
+}

@@ -1,0 +1,63 @@
+// What the page tests do with the tongue. Points are in the picture's units.
+import test_tabs { BrowserTab, TestColor, css, open_tab, wait }
+import vectors { vec2 }
+import ./plane { Point }
+
+pub const tongue = css("#tongue")
+
+// On the first tongue, a drag from `lower_flock` to `big_drum` sets that alarm off.
+pub const lower_flock: Point = vec2(430.0, 580.0)
+pub const big_drum: Point = vec2(430.0, 810.0)
+
+pub fn open_game() -> BrowserTab {
+  tab = open_tab("/")
+  tab.set_frame_rate(10)
+  wait(200ms)
+  tab
+}
+
+pub fn bite(tab: BrowserTab) {
+  tab.click("Take a bite")
+  wait(1500ms)
+}
+
+pub fn on_screen(tab: BrowserTab, point: Point) -> Point {
+  point * (tab.bounding_box(tongue).width / 860.0)
+}
+
+pub fn point_at(tab: BrowserTab, point: Point) {
+  pixel = on_screen(tab, point)
+  tab.point_at(tongue, pixel.x, pixel.y)
+}
+
+pub fn glide(tab: BrowserTab, from: Point, to: Point) {
+  for step in 0..=8 {
+    point_at(tab, from.mix(to, F64(step) / 8.0))
+    wait(100ms)
+  }
+
+  wait(100ms)
+}
+
+pub fn drag(tab: BrowserTab, from: Point, to: Point) {
+  point_at(tab, from)
+  tab.pointer_down()
+  glide(tab, from, to)
+  tab.pointer_up()
+}
+
+pub fn color_at(tab: BrowserTab, point: Point) -> TestColor {
+  pixel = on_screen(tab, point)
+  tab.color_at(tongue, pixel.x, pixel.y)
+}
+
+// Cloth shows between the sparks of a herd, so this takes an average. Bare cloth has a red of 30.
+pub fn shows_herd(tab: BrowserTab, point: Point) -> Bool {
+  center = on_screen(tab, point)
+  var red = 0
+  for i in 0..16 {
+    red += tab.color_at(tongue, center.x + F64(i % 4 * 6 - 9), center.y + F64(i / 4 * 6 - 9)).r
+  }
+
+  red / 16 > 90
+}

@@ -1,14 +1,16 @@
 // Keeps the canvas sharp at any size, and paints each frame on it.
 import browser
 import ../pepper { Pepper }
+import ../reading { readings }
 import ../round { Round }
 import ../tongue { picture_height, picture_width }
 import ./embers { Embers }
 import ./mouth
-import ./pen { Pen, offscreen }
+import ./drawing { Pen, offscreen }
+import ./rings
 
 // The mouth is slow to paint, so it's kept in `backdrop` until the size or the pepper changes.
-pub type Easel { pen: Pen, backdrop: HTMLCanvasElement, embers: Embers, pepper: Pepper }
+pub type Easel { pen: Pen, backdrop: HTMLCanvasElement, embers: Embers, tag_size: F64, pepper: Pepper }
 
 pub fn Easel.new(pen: Pen, pepper: Pepper) -> Easel {
   width = sharp_width(pen.canvas)
@@ -20,7 +22,10 @@ pub fn Easel.new(pen: Pen, pepper: Pepper) -> Easel {
   backdrop = offscreen(width, height)
   for each_pen in [pen, backdrop] { each_pen.scale(scale, F64(height) / picture_height) }
   mouth.draw(backdrop, pepper)
-  Easel { pen, backdrop: backdrop.canvas, embers: Embers(), pepper }
+
+  // Letters keep a readable size on a small screen, where everything else shrinks.
+  tag_size = (11.0 * picture_width / F64(pen.canvas.client_width)).clamp(17.0, 28.0)
+  Easel { pen, backdrop: backdrop.canvas, embers: Embers(), tag_size, pepper }
 }
 
 fn sharp_width(canvas: HTMLCanvasElement) -> Int {
@@ -35,5 +40,9 @@ pub fn Easel.paint(edit self, round: Round, progress: F64) {
 
   @pen.clear_rect(0, 0, picture_width, picture_height)
   @pen.draw_image(@backdrop, 0, 0, picture_width, picture_height)
+  time = F64(round.band.clock) + progress
+  alarms = readings(round)
+  for reading in alarms { rings.draw(@pen, reading, time) }
   @embers.draw(@pen, round.flock.sparks, progress)
+  for reading in alarms { rings.draw_tag(@pen, reading, @tag_size) }
 }

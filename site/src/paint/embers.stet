@@ -3,7 +3,7 @@ import browser
 import vectors { vec2 }
 import ../spark { Spark }
 import ./dye { Dye, chili, cream, marigold }
-import ./pen { Pen, circle, fill, offscreen }
+import ./drawing { Pen, circle, fill, offscreen }
 
 const stamp_pixels = 48
 const glow_size = 17.0

@@ -4,7 +4,7 @@ import math { pi }
 import ../pepper { Pepper }
 import ../tongue { curve_start, half_width, middle, picture_width }
 import ./dye { cream, hibiscus, indigo, marigold, midnight, plum, sky }
-import ./pen { Pen, fill, stipple, stroke }
+import ./drawing { Pen, fill, stipple, stroke }
 import ./wax_print
 
 const hem_width = 18

@@ -7,7 +7,7 @@ import ../pepper { Pepper }
 import ../plane { Point, direction, origin }
 import ../tongue
 import ./dye { indigo, midnight, sky, woad }
-import ./pen { Pen, circle, fill, placed, polygon, stipple, stroke }
+import ./drawing { Pen, circle, fill, placed, polygon, stipple, stroke }
 
 const repeat_width = 96.0
 

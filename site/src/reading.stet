@@ -1,0 +1,55 @@
+// What a player is told about each alarm. The cloth and the list of the band both show this.
+import ./alarm { Alarm, fade_ticks, rest_ticks }
+import ./beat { ticks_per_beat }
+import ./pepper { Seat }
+import ./round { Round }
+
+pub type Status = waiting | ready | playing | fading | numb | resting
+
+pub data Reading { seat: Seat, alarm: Alarm, crowd: Int, is_in_chorus: Bool = false }
+
+pub fn readings(round: Round) -> List<Reading> {
+  crowds = round.crowds()
+  is_in_chorus = round.band.is_in_chorus()
+  List.filled_by(crowds.size, i => {
+    Reading { seat: round.seats[i], alarm: round.band.alarms[i], crowd: crowds[i], is_in_chorus }
+  })
+}
+
+pub fn Reading.status(self) -> Status {
+  is_crowded = @crowd >= @alarm.need
+  match @alarm.phase {
+    :quiet => if is_crowded { :ready } else { :waiting }
+    :ringing => if @alarm.is_fading() and not @is_in_chorus { :fading } else { :playing }
+    :numb => if is_crowded { :numb } else { :resting }
+  }
+}
+
+pub fn Reading.is_ringing(self) -> Bool { @alarm.phase == :ringing }
+
+// How much of its color and its loudness it has, from 0 to 1.
+pub fn Reading.strength(self) -> F64 {
+  if @is_in_chorus { 1.0 } else { F64(@alarm.vigor()) / F64(fade_ticks) }
+}
+
+// From 0 to 1: how full a quiet ring is, how much a ringing one has left, or how rested a numb one is.
+pub fn Reading.gauge(self) -> F64 {
+  match @alarm.phase {
+    :quiet => min(F64(@crowd) / F64(@alarm.need), 1.0)
+    :ringing if @is_in_chorus => 1.0
+    :ringing => F64(@alarm.energy) / F64(@alarm.full_energy())
+    :numb => F64(@alarm.rested) / F64(rest_ticks)
+  }
+}
+
+pub fn Reading.caption(self) -> Text {
+  beats_left = @alarm.energy.ceil_div(ticks_per_beat)
+  match @status() {
+    :waiting | :ready => "{@crowd} / {@alarm.need}"
+    :playing if @is_in_chorus => "In chorus"
+    :playing => "{beats_left} beats"
+    :fading => "Fading: {beats_left}"
+    :numb => "Numb"
+    :resting => "Resting"
+  }
+}

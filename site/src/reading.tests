@@ -1,0 +1,25 @@
+const seat = Seat { player: :chimes, x: 400, y: 400, need: 60, stamina: 8 }
+
+// The alarm has rung for this many beats, and now has this crowd.
+fn after_ringing(beats: Int, crowd: Int = 60) -> Reading {
+  var alarm = Alarm(60, 8)
+  for tick in 0..=beats * 24 { alarm.tick(60, tick % 24 == 0) }
+  Reading { seat, alarm, crowd }
+}
+
+fn summary(reading: Reading) -> (Text, F64, F64) {
+  (reading.caption(), reading.gauge(), reading.strength())
+}
+
+test "an alarm's caption, gauge and strength follow it through its life" {
+  expect summary(Reading { seat, alarm: Alarm(60, 8), crowd: 15 }) == ("15 / 60", 0.25, 1.0)
+  expect summary(Reading { seat, alarm: Alarm(60, 8), crowd: 90 }) == ("90 / 60", 1.0, 1.0)
+  expect summary(after_ringing(2)) == ("6 beats", 0.75, 1.0)
+  expect summary(after_ringing(7)) == ("Fading: 1", 0.125, 0.25)
+  expect summary(after_ringing(8)) == ("Numb", 0.0, 0.0)
+  expect summary(after_ringing(8, crowd: 59)) == ("Resting", 0.0, 0.0)
+}
+
+test "a fading alarm gets its color back in the chorus" {
+  expect summary(Reading { ..after_ringing(7), is_in_chorus: true }) == ("In chorus", 1.0, 1.0)
+}

@@ -17,67 +17,113 @@ body {
 }
 
 .game {
-  display: grid;
-  place-content: center;
+  display: flex;
+  justify-content: center;
+  align-items: center;
+  gap: 1rem;
   min-height: 100dvh;
+  padding: 0.75rem;
   color: var(--midnight);
   background: none;
+  font-variant-numeric: tabular-nums;
 }
 
-/* The tongue */
+/* The tongue is as tall as the window, if the wings leave it room. */
+.stage { width: min((100svh - 1.5rem) * 0.86, 100vw - 38rem) }
 
-.stage {
-  position: relative;
-  container-type: inline-size;
-  width: calc((100dvh - 1.5rem) * 0.86);
-}
-
-.stage canvas {
-  display: block;
-  width: 100%;
-  aspect-ratio: 860 / 1000;
-  touch-action: none;
-  cursor: grab;
-  user-select: none;
-  -webkit-tap-highlight-color: transparent;
-}
-
-.stage canvas:active { cursor: grabbing }
-
-.bite {
-  position: absolute;
+.wing {
   display: grid;
-  justify-items: center;
-  gap: 0;
-  width: 27%;
-  height: auto;
-  translate: -50% -50%;
-  background: none;
+  gap: 0.9rem;
+  width: 17rem;
 }
 
-.bite svg {
-  width: 100%;
-  height: auto;
-  filter: drop-shadow(0 0 1.2rem #ff6a2b);
-  animation: sway 0.6s ease-in-out infinite alternate;
-}
-
-.bite span {
-  padding: 0.35em 0.9em;
+.panel {
+  margin: 0;
+  padding: 0.75rem 0.9rem;
   border: 3px solid var(--midnight);
-  border-radius: 2em;
+  border-radius: 1rem;
   background: var(--cream);
-  font: 800 clamp(0.8rem, 2.8cqw, 1.3rem) var(--font-heading);
-  white-space: nowrap;
+  box-shadow: 0 4px 0 var(--midnight);
 }
 
-.bite:hover span { background: var(--marigold) }
+.panel p { margin: 0 }
 
-@keyframes sway {
-  from { rotate: -6deg }
-  to { rotate: 6deg }
+h1.panel {
+  display: grid;
+  padding: 1.3rem 1rem 1.5rem;
+  outline: 4px dotted var(--cream);
+  outline-offset: -13px;
+  color: var(--cream);
+  background: var(--indigo);
+  font: 900 3rem / 0.98 var(--font-heading);
+  text-align: center;
 }
 
-@media (prefers-reduced-motion: reduce) {
-  .bite svg { animation: none }
+h1 small {
+  color: inherit;
+  font: inherit;
+  font-size: 0.45em;
+}
+
+h1 span:nth-of-type(1) { color: #ff5a45 }
+h1 span:nth-of-type(2) { color: var(--marigold) }
+
+h2 {
+  margin: 0;
+  font: 800 1.15rem var(--font-heading);
+}
+
+/* It has room for the longest advice, so that nothing jumps when that changes. */
+.advice {
+  display: grid;
+  align-items: center;
+  min-height: 7rem;
+  font-size: 0.92rem;
+  line-height: 1.35;
+}
+
+/* On a narrow screen, the wings' panels stack above and below the tongue. */
+@media (width < 62rem) {
+  .game {
+    display: grid;
+    grid-template-columns: minmax(0, 44rem);
+    align-content: start;
+    gap: 0.7rem;
+    padding: 0.5rem 0.5rem 1rem;
+  }
+
+  .wing { display: contents }
+
+  .stage {
+    justify-self: center;
+    width: min(100%, (100svh - 9rem) * 0.86);
+  }
+
+  h1.panel {
+    display: block;
+    padding: 0.5rem;
+    outline: none;
+    font-size: 1.5rem;
+  }
+
+  h1 small { font-size: 0.7em }
+
+  .advice {
+    order: 1;
+    min-height: 5.7rem;
+  }
+
+  .roster { order: 2 }
+  .pantry { order: 3 }
+}
+
+/* A phone on its side keeps the tongue in view, and scrolls the panels beside it. */
+@media (width < 62rem) and (aspect-ratio > 3 / 2) {
+  .game { padding-left: calc(86svh + 0.5rem) }
+
+  .game .stage {
+    position: fixed;
+    inset: 0.5rem auto auto 0.5rem;
+    width: calc((100svh - 1rem) * 0.86);
+  }
 }

@@ -1,5 +1,7 @@
 // The round that's being played, and the clock that drives it.
 import ./hand
+import ./pepper { Pepper }
+import ./reading
 import ./round { Round }
 
 // A hidden tab gets no frames, so a long gap counts as a short one.
@@ -9,6 +11,14 @@ pub var round = Round(:jalapeno)
 
 // How far time has got from one tick to the next, from 0 to 1.
 pub var progress = 0.0
+
+pub live readings = reading.readings(@round)
+
+// Puts an unbitten pepper on a clean tongue.
+pub fn serve(pepper: Pepper) {
+  @round = Round(pepper)
+  @progress = 0.0
+}
 
 pub fn bite() { @round.bite() }
 

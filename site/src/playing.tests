@@ -61,3 +61,16 @@ pub fn shows_herd(tab: BrowserTab, point: Point) -> Bool {
 
   red / 16 > 90
 }
+
+pub fn text_of(tab: BrowserTab, selector: Str) -> Text { tab.texts(css(selector)).join(" | ") }
+
+// On the cayenne's tongue, this is the ring that lasts for ten beats.
+pub const touchy_whistle: Point = vec2(560.0, 810.0)
+
+pub fn whistle_caption(tab: BrowserTab) -> Text { text_of(tab, "li:last-child .caption") }
+
+pub fn crowd_the_touchy_whistle(tab: BrowserTab) {
+  tab.click("Cayenne")
+  bite(tab)
+  drag(tab, vec2(455.0, 420.0), touchy_whistle)
+}

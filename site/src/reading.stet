@@ -32,7 +32,8 @@ pub fn Reading.strength(self) -> F64 {
   if @is_in_chorus { 1.0 } else { F64(@alarm.vigor()) / F64(fade_ticks) }
 }
 
-// From 0 to 1: how full a quiet ring is, how much a ringing one has left, or how rested a numb one is.
+// From 0 to 1: how full a quiet ring is, how much a ringing one has left, or how rested a numb one
+// is.
 pub fn Reading.gauge(self) -> F64 {
   match @alarm.phase {
     :quiet => min(F64(@crowd) / F64(@alarm.need), 1.0)
@@ -42,14 +43,26 @@ pub fn Reading.gauge(self) -> F64 {
   }
 }
 
+fn Reading.beats_left(self) -> Int { @alarm.energy.ceil_div(ticks_per_beat) }
+
 pub fn Reading.caption(self) -> Text {
-  beats_left = @alarm.energy.ceil_div(ticks_per_beat)
   match @status() {
     :waiting | :ready => "{@crowd} / {@alarm.need}"
     :playing if @is_in_chorus => "In chorus"
-    :playing => "{beats_left} beats"
-    :fading => "Fading: {beats_left}"
+    :playing => "{@beats_left()} beats"
+    :fading => "Fading: {@beats_left()}"
     :numb => "Numb"
     :resting => "Resting"
   }
+}
+
+// What's written under its ring. A touchy one says how long it will last, so that a player can
+// plan.
+pub fn Reading.tag(self) -> Text {
+  if @is_in_chorus { return @seat.player.title }
+  if @seat.is_touchy() and @alarm.phase == :quiet {
+    return "{@caption()} · {@beats_left().with_noun("beat", "beats")}"
+  }
+
+  @caption()
 }

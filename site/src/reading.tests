@@ -23,3 +23,8 @@ test "an alarm's caption, gauge and strength follow it through its life" {
 test "a fading alarm gets its color back in the chorus" {
   expect summary(Reading { ..after_ringing(7), is_in_chorus: true }) == ("In chorus", 1.0, 1.0)
 }
+
+test "a touchy alarm's tag says how long it will last" {
+  expect Reading { seat, alarm: Alarm(60, 8), crowd: 15 }.tag() == "15 / 60 · 8 beats"
+  expect Reading { ..after_ringing(2), is_in_chorus: true }.tag() == "Chimes"
+}

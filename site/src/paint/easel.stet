@@ -10,7 +10,13 @@ import ./drawing { Pen, offscreen }
 import ./rings
 
 // The mouth is slow to paint, so it's kept in `backdrop` until the size or the pepper changes.
-pub type Easel { pen: Pen, backdrop: HTMLCanvasElement, embers: Embers, tag_size: F64, pepper: Pepper }
+pub type Easel {
+  pen: Pen,
+  backdrop: HTMLCanvasElement,
+  embers: Embers,
+  tag_size: F64,
+  pepper: Pepper,
+}
 
 pub fn Easel.new(pen: Pen, pepper: Pepper) -> Easel {
   width = sharp_width(pen.canvas)

@@ -11,9 +11,9 @@ const turns_per_tick = 1.0 / 144.0
 
 table accent(status: Status) -> Dye {
   :waiting or :ready => cream
-  :playing => marigold
-  :fading => chili.mix(cream, 0.35)
-  :numb or :resting => sky
+  :playing           => marigold
+  :fading            => chili.mix(cream, 0.35)
+  :numb or :resting  => sky
 }
 
 // `time` is in ticks.
@@ -101,14 +101,20 @@ fn gauge(pen: Pen, reading: Reading) {
 
   ring = reading.seat.ring()
   pen.begin_path()
-  pen.arc(ring.center.x, ring.center.y, ring.radius + 5.5, -tau / 4.0, tau * (reading.gauge() - 0.25))
+  pen.arc(
+    ring.center.x,
+    ring.center.y,
+    ring.radius + 5.5,
+    -tau / 4.0,
+    tau * (reading.gauge() - 0.25),
+  )
   stroke(pen, accent(reading.status()), 4.5)
 }
 
 // The tag that hangs below a ring. `size` is that of its letters.
 pub fn draw_tag(pen: Pen, reading: Reading, size: F64) {
   ring = reading.seat.ring()
-  text = if reading.is_in_chorus { "{reading.seat.player.title}" } else { reading.caption() }
+  text = reading.tag()
   is_quiet = reading.status() is :waiting | :resting
   dye = accent(reading.status())
 

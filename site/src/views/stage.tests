@@ -1,6 +1,10 @@
-import test_tabs { BrowserTab, wait }
+import test_tabs { BrowserTab, becomes_true, wait }
 import vectors { vec2 }
-import ../playing { big_drum, bite, color_at, drag, lower_flock, open_game }
+import ../plane { direction }
+import ../playing {
+  big_drum, bite, color_at, drag, lower_flock, open_game, crowd_the_touchy_whistle, text_of,
+  touchy_whistle, whistle_caption,
+}
 
 with test_tabs
 
@@ -23,4 +27,29 @@ test "a ring is marigold, and stays still until it's crowded, when it glows and 
   drag(tab, lower_flock, big_drum)
   wait(700ms)
   expect drum_pose(tab) != resting and color_at(tab, beside).g > 75
+}
+
+// The green of the whistle's rim, which is 176 in marigold and 107 in ash. The glow of sparks
+// reddens much of the rim, so this takes the greenest but one of several pixels.
+fn rim_green(tab: BrowserTab) -> Int {
+  points = List.filled_by(7, i => touchy_whistle + direction(F64(i) / 7.0) * 51.0)
+  points.map(point => color_at(tab, point).g).sorted()[5]
+}
+
+test "a ring that's rung too long fades, goes numb, and recovers once its sparks are led away" {
+  set_time_limit(120s)
+  tab = open_game()
+  crowd_the_touchy_whistle(tab)
+  expect becomes_true(5s, () => whistle_caption(tab) == "5 beats")
+  expect rim_green(tab) > 165
+  expect becomes_true(5s, () => whistle_caption(tab) == "Fading: 2")
+  expect 130 < rim_green(tab) < 145
+  expect becomes_true(5s, () => whistle_caption(tab) == "Numb")
+  expect rim_green(tab) < 110
+  expect text_of(tab, ".advice").starts_with("Tin whistle: numb!")
+
+  drag(tab, touchy_whistle, vec2(480.0, 650.0))
+  expect whistle_caption(tab) == "Resting"
+  expect becomes_true(3s, () => whistle_caption(tab).ends_with(" / 70"))
+  expect rim_green(tab) > 165
 }

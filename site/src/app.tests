@@ -1,0 +1,41 @@
+import test_tabs { css, wait }
+import ./playing { big_drum, bite, drag, lower_flock, open_game, text_of, tongue }
+
+with test_tabs
+
+test "the roster lists each alarm's need, and follows the one that's set off" {
+  set_time_limit(120s)
+  tab = open_game()
+  expect text_of(tab, ".roster li") == "Big drum 0 / 110 | Iron bell 0 / 100 | Tin whistle 0 / 100"
+  expect text_of(tab, ".roster p") == "0 of 3 playing | 0 sparks | 310 needed"
+  bite(tab)
+  drag(tab, lower_flock, big_drum)
+  wait(700ms)
+  expect text_of(tab, ".roster p") == "1 of 3 playing | 1,000 sparks | 310 needed"
+  expect text_of(tab, ".is-playing b") == "Big drum"
+}
+
+test "another pepper gets a clean tongue, but a click on the same one changes nothing" {
+  set_time_limit(120s)
+  tab = open_game()
+  bite(tab)
+  tab.click("Jalapeño")
+  expect text_of(tab, "#sparks") == "1,000 sparks"
+  tab.click("Ghost pepper")
+  expect text_of(tab, ".roster p") == "0 of 8 playing | 0 sparks | 590 needed"
+  bite(tab)
+  expect text_of(tab, "#sparks") == "1,000 sparks"
+}
+
+test "the whole tongue is in view on any screen" {
+  set_time_limit(120s)
+  tab = open_game()
+  for (width, height) in [
+    (320, 568), (390, 800), (844, 390), (820, 1100), (1024, 768), (1920, 1080),
+  ] {
+    tab.resize(width, height)
+    box = tab.bounding_box(tongue)
+    expect box.width > 300.0 and box.y >= 0.0 and box.y + box.height <= F64(height)
+    expect not tab.overflows_horizontally(css("html"))
+  }
+}

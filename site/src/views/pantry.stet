@@ -1,0 +1,23 @@
+// The peppers to choose from.
+import ../game
+import ../pepper { Pepper }
+import ./chili { Chili }
+
+pub view Pantry() {
+  live chosen = game.round.pepper
+
+  <nav class="panel pantry" aria-label="Peppers">
+    for pepper in Pepper.all {
+      <button
+        class="plain"
+        aria-label={pepper.title}
+        aria-pressed={pepper == @chosen}
+        on.click={if pepper != @chosen { game.serve(pepper) }}
+      >
+        <Chili pepper={pepper}/>
+        <b>{pepper.title}</b>
+        <small>"{pepper.seats().size} alarms"</small>
+      </button>
+    }
+  </nav>
+}

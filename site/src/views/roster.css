@@ -1,0 +1,56 @@
+header,
+footer {
+  display: flex;
+  justify-content: space-between;
+  align-items: baseline;
+}
+
+p { font-size: 0.85rem }
+
+ul {
+  display: grid;
+  gap: 0.4rem;
+  margin: 0.6rem 0;
+  padding: 0;
+}
+
+li {
+  --tone: var(--indigo);
+  display: grid;
+  grid-template-columns: auto 1fr auto;
+  gap: 0 0.5rem;
+  align-items: center;
+  font-size: 0.82rem;
+  white-space: nowrap;
+}
+
+.is-playing { --tone: #e08600 }
+.is-fading { --tone: var(--chili) }
+
+.is-numb,
+.is-resting { --tone: var(--ash) }
+
+.emblem {
+  display: grid;
+  grid-row: span 2;
+  place-items: center;
+  width: 1.9rem;
+  height: 1.9rem;
+  border-radius: 50%;
+  color: white;
+  background: var(--tone);
+}
+
+.emblem :global(svg) { width: 1rem }
+.touchy { outline: 3px dotted #d81e5b }
+
+.gauge {
+  display: flex;
+  grid-column: span 2;
+  height: 6px;
+  overflow: hidden;
+  border-radius: 3px;
+  background: #e9d9b4;
+}
+
+.gauge span { background: var(--tone) }

@@ -1,0 +1,54 @@
+.stage {
+  position: relative;
+  container-type: inline-size;
+}
+
+canvas {
+  display: block;
+  width: 100%;
+  aspect-ratio: 860 / 1000;
+  touch-action: none;
+  cursor: grab;
+  user-select: none;
+  -webkit-tap-highlight-color: transparent;
+}
+
+canvas:active { cursor: grabbing }
+
+.bite {
+  position: absolute;
+  display: grid;
+  justify-items: center;
+  gap: 0;
+  width: 27%;
+  height: auto;
+  translate: -50% -50%;
+  background: none;
+}
+
+.bite :global(svg) {
+  width: 100%;
+  height: auto;
+  filter: drop-shadow(0 0 1.2rem #ff6a2b);
+  animation: sway 0.6s ease-in-out infinite alternate;
+}
+
+.bite span {
+  padding: 0.35em 0.9em;
+  border: 3px solid var(--midnight);
+  border-radius: 2em;
+  background: var(--cream);
+  font: 800 clamp(0.8rem, 2.8cqw, 1.3rem) var(--font-heading);
+  white-space: nowrap;
+}
+
+.bite:hover span { background: var(--marigold) }
+
+@keyframes sway {
+  from { rotate: -6deg }
+  to { rotate: 6deg }
+}
+
+@media (prefers-reduced-motion: reduce) {
+  .bite :global(svg) { animation: none }
+}

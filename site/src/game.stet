@@ -1,6 +1,6 @@
 // The round that's being played, and the clock that drives it.
-import ./hand
 import ./pepper { Pepper }
+import ./plane { Point }
 import ./reading
 import ./round { Round }
 
@@ -12,6 +12,9 @@ pub var round = Round(:jalapeno)
 // How far time has got from one tick to the next, from 0 to 1.
 pub var progress = 0.0
 
+// Where the player is pressing on the cloth.
+var pressed_point: Point? = none
+
 pub live readings = reading.readings(@round)
 
 // Puts an unbitten pepper on a clean tongue.
@@ -21,6 +24,14 @@ pub fn serve(pepper: Pepper) {
 }
 
 pub fn bite() { @round.bite() }
+
+pub fn press_at(point: Point) { @pressed_point = point }
+
+// The ripple goes at once. If it waited for a tick, a quick second press would drag it over there.
+pub fn let_go() {
+  @pressed_point = none
+  @round.drop_ripple()
+}
 
 // The rules run in whole ticks, so the game is the same at any frame rate.
 pub fn advance(seconds: F64) {
@@ -33,4 +44,4 @@ pub fn advance(seconds: F64) {
   }
 }
 
-fn tick() { @round.tick(hand.pressed_point) }
+fn tick() { @round.tick(@pressed_point) }

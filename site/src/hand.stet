@@ -1,5 +1,6 @@
 // Where the player's hand is, and whether it's pressing on the cloth.
 import vectors { vec2 }
+import ./game
 import ./plane { Point }
 import ./tongue
 
@@ -9,23 +10,31 @@ type Grip = lifted | pointer(id: Int)
 var grip = Grip.lifted
 pub var position: Point = vec2(F64(tongue.middle), F64(tongue.curve_start))
 
-pub live pressed_point: Point? = if @grip == :lifted { none } else { @position }
+fn move_to(point: Point) {
+  @position = tongue.nearest(point)
+  if @grip != :lifted { game.press_at(@position) }
+}
+
+fn release() {
+  @grip = :lifted
+  game.let_go()
+}
 
 fn point_of(event: PointerEvent) -> Point {
-  tongue.nearest(vec2(event.x, event.y) * (tongue.picture_width / max(event.width, 1.0)))
+  vec2(event.x, event.y) * (tongue.picture_width / max(event.width, 1.0))
 }
 
 pub fn press(event: PointerEvent) {
   if event.button != 0 or @grip is :pointer(_) { return }
 
-  @position = point_of(event)
   @grip = :pointer(event.id)
+  move_to(point_of(event))
 }
 
 pub fn follow(event: PointerEvent) {
-  if @grip == :lifted or @grip == :pointer(event.id) { @position = point_of(event) }
+  if @grip == :lifted or @grip == :pointer(event.id) { move_to(point_of(event)) }
 }
 
 pub fn lift(event: PointerEvent) {
-  if @grip == :pointer(event.id) { @grip = :lifted }
+  if @grip == :pointer(event.id) { release() }
 }

@@ -1,6 +1,7 @@
 import test_tabs { css, wait }
 import ./playing {
-  big_drum, bite, color_at, drag, glide, lower_flock, on_screen, open_game, shows_herd, tongue,
+  big_drum, bite, color_at, drag, glide, lower_flock, on_screen, open_game, shows_herd, text_of,
+  tongue,
 }
 
 with test_tabs
@@ -50,4 +51,14 @@ test "a touch that's interrupted lets go of the ripple" {
   tab.cancel_touch()
   drag(tab, lower_flock, big_drum)
   expect shows_herd(tab, big_drum)
+}
+
+test "a press just after a release starts a new ripple, and leaves the last herd where it is" {
+  set_time_limit(120s)
+  tab = open_game()
+  bite(tab)
+  drag(tab, lower_flock, big_drum)
+  drag(tab, vec2(380.0, 470.0), vec2(215.0, 340.0))
+  wait(700ms)
+  expect text_of(tab, ".is-playing b") == "Big drum | Iron bell"
 }

@@ -91,6 +91,8 @@ fn dragged(ripple: Ripple?, hand: Point) -> Ripple {
   moved
 }
 
+pub fn Round.drop_ripple(edit self) { @ripple = none }
+
 pub fn Round.gulp_water(edit self) {
   claim @spark_count() == old @spark_count()
   claim identical(@band, old @band) and identical(@dollop, old @dollop)

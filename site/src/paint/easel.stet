@@ -1,6 +1,7 @@
 // Keeps the canvas sharp at any size, and paints each frame on it.
 import browser
 import ../pepper { Pepper }
+import ../plane { Point }
 import ../reading { readings }
 import ../round { Round }
 import ../tongue { picture_height, picture_width }
@@ -8,12 +9,14 @@ import ./embers { Embers }
 import ./mouth
 import ./drawing { Pen, offscreen }
 import ./rings
+import ./waves { Wake }
 
 // The mouth is slow to paint, so it's kept in `backdrop` until the size or the pepper changes.
 pub type Easel {
   pen: Pen,
   backdrop: HTMLCanvasElement,
   embers: Embers,
+  wake: Wake = Wake(),
   tag_size: F64,
   pepper: Pepper,
 }
@@ -47,8 +50,20 @@ pub fn Easel.paint(edit self, round: Round, progress: F64) {
   @pen.clear_rect(0, 0, picture_width, picture_height)
   @pen.draw_image(@backdrop, 0, 0, picture_width, picture_height)
   time = F64(round.band.clock) + progress
+  ripple = round.ripple.map(fold => fold.center + fold.velocity * (progress - 1.0))
+  @paint_cloth(ripple, time)
+
   alarms = readings(round)
   for reading in alarms { rings.draw(@pen, reading, time) }
   @embers.draw(@pen, round.flock.sparks, progress)
+  if ripple is some(center) { waves.outline(@pen, center, 1.0) }
   for reading in alarms { rings.draw_tag(@pen, reading, @tag_size) }
+}
+
+fn Easel.paint_cloth(edit self, ripple: Point?, time: F64) {
+  @wake.follow(ripple, time)
+  mouth.on_cloth(@pen, () => {
+    @wake.draw(@pen, time)
+    if ripple is some(center) { waves.pucker(@pen, @backdrop, center, time) }
+  })
 }

@@ -48,12 +48,21 @@ fn lower_lip(pen: Pen) {
 }
 
 // The edge of the tongue, or a line that's `outset` beyond it.
-fn outline(pen: Pen, outset: Int) {
+fn outline(pen: Pen, outset: Int, top: Int = 110) {
   radius = half_width + outset
   pen.begin_path()
-  pen.move_to(middle + radius, 110)
+  pen.move_to(middle + radius, top)
   pen.arc(middle, curve_start, radius, 0, pi)
-  pen.line_to(middle - radius, 110)
+  pen.line_to(middle - radius, top)
+}
+
+// Keeps a drawing off the teeth and the hem.
+pub fn on_cloth(pen: Pen, draw_there: fn()) {
+  pen.save()
+  outline(pen, -5, top: 178)
+  pen.clip()
+  draw_there()
+  pen.restore()
 }
 
 fn cloth(pen: Pen, pepper: Pepper) {

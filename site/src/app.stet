@@ -1,5 +1,6 @@
 import ./advice { advice }
 import ./game
+import ./views/controls { Remedies }
 import ./views/pantry { Pantry }
 import ./views/roster { Roster }
 import ./views/stage { Stage }
@@ -15,11 +16,18 @@ view Page() {
     <Stage/>
     <div class="wing">
       <Advice/>
+      <Remedies/>
       <Roster/>
     </div>
   </main>
 }
 
 view Advice() {
-  <p class="panel advice" role="status">{advice(game.round, game.readings)}</p>
+  <p class="panel advice" role="status">
+    if game.has_spoon {
+      "Drop the yogurt on the middle of a ring to refresh it. Every spark that it touches is lost."
+    } else {
+      {advice(game.round, game.readings)}
+    }
+  </p>
 }

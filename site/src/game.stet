@@ -15,15 +15,29 @@ pub var progress = 0.0
 // Where the player is pressing on the cloth.
 var pressed_point: Point? = none
 
+// While this is true, the next press brings yogurt in place of a ripple.
+pub var has_spoon = false
+
+pub live is_under_way = @round.is_bitten
 pub live readings = reading.readings(@round)
 
 // Puts an unbitten pepper on a clean tongue.
 pub fn serve(pepper: Pepper) {
   @round = Round(pepper)
   @progress = 0.0
+  @has_spoon = false
 }
 
 pub fn bite() { @round.bite() }
+
+pub fn gulp_water() { @round.gulp_water() }
+
+pub fn toggle_spoon() { @has_spoon = not @has_spoon }
+
+pub fn spoon_yogurt(center: Point) {
+  @round.spoon_yogurt(center)
+  @has_spoon = false
+}
 
 pub fn press_at(point: Point) { @pressed_point = point }
 
@@ -35,7 +49,7 @@ pub fn let_go() {
 
 // The rules run in whole ticks, so the game is the same at any frame rate.
 pub fn advance(seconds: F64) {
-  if not @round.is_bitten { return }
+  if not @is_under_way { return }
 
   @progress += min(seconds, longest_frame_seconds) / @round.pepper.tick_seconds()
   while @progress >= 1.0 {

@@ -74,3 +74,10 @@ pub fn crowd_the_touchy_whistle(tab: BrowserTab) {
   bite(tab)
   drag(tab, vec2(455.0, 420.0), touchy_whistle)
 }
+
+pub fn spoon_onto(tab: BrowserTab, point: Point) {
+  tab.click("Yogurt")
+  point_at(tab, point)
+  tab.pointer_down()
+  tab.pointer_up()
+}

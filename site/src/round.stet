@@ -23,6 +23,8 @@ pub type Round {
   pub readonly flock: Flock = Flock(),
   pub readonly ripple: Ripple? = none,
   pub readonly dollop: Dollop? = none,
+  // The tick of the latest gulp of water.
+  pub readonly last_gulp: Int? = none,
   pub readonly is_bitten: Bool = false,
   // How many sparks yogurt has put out.
   pub readonly quenched: Int = 0,
@@ -98,6 +100,7 @@ pub fn Round.gulp_water(edit self) {
   claim identical(@band, old @band) and identical(@dollop, old @dollop)
 
   @flock.scatter(edit @rng)
+  @last_gulp = @band.clock
 }
 
 // Yogurt refreshes an alarm only if it covers the middle of its ring. Otherwise a dab on the rim

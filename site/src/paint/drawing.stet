@@ -54,3 +54,15 @@ pub fn placed(pen: Pen, place: Point, turns: F64, draw: fn()) {
   draw()
   pen.restore()
 }
+
+// Writes on a rounded patch. `size` is that of the letters.
+pub fn label(pen: Pen, text: Str, center: Point, size: F64, ink: Dye, paper: Dye) {
+  pen.font = "700 {size}px system-ui, sans-serif"
+  width = pen.measure_text(text).width + size
+  pen.begin_path()
+  pen.round_rect(center.x - width / 2.0, center.y - size * 0.75, width, size * 1.5, size)
+  fill(pen, paper)
+  pen.fill_style = ink.css()
+  pen.text_align = :center
+  pen.fill_text(text, center.x, center.y + size * 0.35)
+}

@@ -8,8 +8,12 @@ import ../tongue { picture_height, picture_width }
 import ./embers { Embers }
 import ./mouth
 import ./drawing { Pen, offscreen }
+import ./remedies
 import ./rings
 import ./waves { Wake }
+
+// What hovers over the cloth.
+pub type Cursor = hidden | hand(Point) | spoon(Point)
 
 // The mouth is slow to paint, so it's kept in `backdrop` until the size or the pepper changes.
 pub type Easel {
@@ -42,7 +46,7 @@ fn sharp_width(canvas: HTMLCanvasElement) -> Int {
 }
 
 // `progress` is how far this frame is from one tick to the next, from 0 to 1.
-pub fn Easel.paint(edit self, round: Round, progress: F64) {
+pub fn Easel.paint(edit self, round: Round, progress: F64, cursor: Cursor) {
   if round.pepper != @pepper or sharp_width(@pen.canvas) != @backdrop.width {
     self = Easel(@pen, round.pepper)
   }
@@ -55,9 +59,20 @@ pub fn Easel.paint(edit self, round: Round, progress: F64) {
 
   alarms = readings(round)
   for reading in alarms { rings.draw(@pen, reading, time) }
+  if round.last_gulp is some(tick) { mouth.on_cloth(@pen, () => remedies.splash(@pen, time - F64(tick))) }
   @embers.draw(@pen, round.flock.sparks, progress)
+  if round.dollop is some(dollop) { remedies.yogurt(@pen, dollop) }
   if ripple is some(center) { waves.outline(@pen, center, 1.0) }
   for reading in alarms { rings.draw_tag(@pen, reading, @tag_size) }
+  @paint_cursor(round, cursor)
+}
+
+fn Easel.paint_cursor(self, round: Round, cursor: Cursor) {
+  match cursor {
+    :hidden => {}
+    :hand(point) => waves.outline(@pen, point, 0.55)
+    :spoon(point) => remedies.spoon(@pen, round, point, @tag_size)
+  }
 }
 
 fn Easel.paint_cloth(edit self, ripple: Point?, time: F64) {

@@ -5,7 +5,7 @@ import vectors { vec2 }
 import ../plane { direction, origin }
 import ../reading { Reading, Status }
 import ./dye { Dye, ash, chili, cream, hibiscus, marigold, midnight, sky }
-import ./drawing { Pen, circle, fill, placed, polygon, stipple, stroke }
+import ./drawing { Pen, circle, fill, label, placed, polygon, stipple, stroke }
 
 const turns_per_tick = 1.0 / 144.0
 
@@ -114,18 +114,8 @@ fn gauge(pen: Pen, reading: Reading) {
 // The tag that hangs below a ring. `size` is that of its letters.
 pub fn draw_tag(pen: Pen, reading: Reading, size: F64) {
   ring = reading.seat.ring()
-  text = reading.tag()
-  is_quiet = reading.status() is :waiting | :resting
+  place = ring.center + vec2(0.0, ring.radius + 12.0 + size * 0.7)
   dye = accent(reading.status())
-
-  placed(pen, ring.center + vec2(0.0, ring.radius + 12.0 + size * 0.7), 0.0, () => {
-    pen.font = "700 {size}px system-ui, sans-serif"
-    width = pen.measure_text(text).width + size
-    pen.begin_path()
-    pen.round_rect(-width / 2.0, -size * 0.75, width, size * 1.5, size)
-    fill(pen, if is_quiet { midnight } else { dye })
-    pen.fill_style = (if is_quiet { dye } else { midnight }).css()
-    pen.text_align = :center
-    pen.fill_text(text, 0, size * 0.35)
-  })
+  (ink, paper) = if reading.status() is :waiting | :resting { (dye, midnight) } else { (midnight, dye) }
+  label(pen, reading.tag(), place, size, ink, paper)
 }

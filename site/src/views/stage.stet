@@ -15,7 +15,8 @@ pub view Stage() {
       on.pointerdown={hand.press(event)}
       on.pointermove={hand.follow(event)}
       on.pointerup={hand.lift(event)}
-      on.pointercancel={hand.lift(event)}
+      on.pointercancel={hand.cancel(event)}
+      on.pointerleave={hand.leave()}
       on.mount={await animate(element)}
     ></canvas>
     if not game.round.is_bitten { <BiteButton/> }
@@ -41,7 +42,7 @@ fn animate(canvas: HTMLCanvasElement) {
   var easel = Easel(pen, game.round.pepper)
   var last_frame = await Window.next_frame()
   loop {
-    easel.paint(game.round, game.progress)
+    easel.paint(game.round, game.progress, hand.cursor)
     now = await Window.next_frame()
     game.advance((now - last_frame) / 1000.0)
     last_frame = now

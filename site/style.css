@@ -113,8 +113,9 @@ h2 {
     min-height: 5.7rem;
   }
 
-  .roster { order: 2 }
-  .pantry { order: 3 }
+  .toolbar { order: 2 }
+  .roster { order: 3 }
+  .pantry { order: 4 }
 }
 
 /* A phone on its side keeps the tongue in view, and scrolls the panels beside it. */

@@ -1,9 +1,13 @@
+import widgets/tooltips
 import ./advice { advice }
 import ./game
-import ./views/controls { Remedies }
+import ./music/speaker { BrowserSpeaker, Speaker }
+import ./views/controls { Remedies, Toolbar }
 import ./views/pantry { Pantry }
 import ./views/roster { Roster }
 import ./views/stage { Stage }
+
+with Speaker = BrowserSpeaker {}
 
 view Page() {
   <main class="game light">
@@ -12,6 +16,7 @@ view Page() {
         <small>"The "</small><span>"Chili "</span><span>"Alarm "</span><span>"Band"</span>
       </h1>
       <Pantry/>
+      <Toolbar/>
     </div>
     <Stage/>
     <div class="wing">
@@ -19,6 +24,7 @@ view Page() {
       <Remedies/>
       <Roster/>
     </div>
+    <tooltips.Tooltips/>
   </main>
 }
 

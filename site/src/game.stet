@@ -1,4 +1,5 @@
 // The round that's being played, and the clock that drives it.
+import ./music/playback
 import ./pepper { Pepper }
 import ./plane { Point }
 import ./reading
@@ -28,15 +29,22 @@ pub fn serve(pepper: Pepper) {
   @has_spoon = false
 }
 
-pub fn bite() { @round.bite() }
+pub fn bite() {
+  @round.bite()
+  playback.effect(:crunch)
+}
 
-pub fn gulp_water() { @round.gulp_water() }
+pub fn gulp_water() {
+  @round.gulp_water()
+  playback.effect(:gulp)
+}
 
 pub fn toggle_spoon() { @has_spoon = not @has_spoon }
 
 pub fn spoon_yogurt(center: Point) {
   @round.spoon_yogurt(center)
   @has_spoon = false
+  playback.effect(:plop)
 }
 
 pub fn press_at(point: Point) { @pressed_point = point }
@@ -58,4 +66,7 @@ pub fn advance(seconds: F64) {
   }
 }
 
-fn tick() { @round.tick(@pressed_point) }
+fn tick() {
+  @round.tick(@pressed_point)
+  playback.band(@round, @readings)
+}

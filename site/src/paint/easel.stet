@@ -59,7 +59,10 @@ pub fn Easel.paint(edit self, round: Round, progress: F64, cursor: Cursor) {
 
   alarms = readings(round)
   for reading in alarms { rings.draw(@pen, reading, time) }
-  if round.last_gulp is some(tick) { mouth.on_cloth(@pen, () => remedies.splash(@pen, time - F64(tick))) }
+  if round.last_gulp is some(tick) {
+    mouth.on_cloth(@pen, () => remedies.splash(@pen, time - F64(tick)))
+  }
+
   @embers.draw(@pen, round.flock.sparks, progress)
   if round.dollop is some(dollop) { remedies.yogurt(@pen, dollop) }
   if ripple is some(center) { waves.outline(@pen, center, 1.0) }

@@ -58,5 +58,12 @@ pub fn spoon(pen: Pen, round: Round, center: Point, letter_size: F64) {
     stroke(pen, cream, 12.0)
   })
 
-  label(pen, "costs {price}", center - vec2(0.0, dollop_radius + letter_size), letter_size, midnight, cream)
+  label(
+    pen,
+    "costs {price}",
+    center - vec2(0.0, dollop_radius + letter_size),
+    letter_size,
+    midnight,
+    cream,
+  )
 }

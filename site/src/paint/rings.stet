@@ -116,6 +116,11 @@ pub fn draw_tag(pen: Pen, reading: Reading, size: F64) {
   ring = reading.seat.ring()
   place = ring.center + vec2(0.0, ring.radius + 12.0 + size * 0.7)
   dye = accent(reading.status())
-  (ink, paper) = if reading.status() is :waiting | :resting { (dye, midnight) } else { (midnight, dye) }
+  (ink, paper) = if reading.status() is :waiting | :resting {
+    (dye, midnight)
+  } else {
+    (midnight, dye)
+  }
+
   label(pen, reading.tag(), place, size, ink, paper)
 }

@@ -33,3 +33,12 @@
   color: #85795c;
   background: #e9d9b4;
 }
+
+div.toolbar {
+  display: flex;
+  justify-content: space-between;
+  padding: 0.35rem 0.4rem;
+}
+
+.toolbar button { color: var(--midnight) }
+.toolbar button:enabled:hover { background: #ffe4a6 }

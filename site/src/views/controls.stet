@@ -1,7 +1,8 @@
-// The water and the yogurt.
-import icons { Icon }
+// The buttons beside the tongue.
+import icons { Drawing, Icon }
 import ../game
 import ../hand
+import ../music/playback
 
 pub view Remedies() {
   <div class="remedies">
@@ -17,4 +18,19 @@ pub view Remedies() {
       <Icon name={icons.ice_cream_bowl}/>"Yogurt"
     </button>
   </div>
+}
+
+pub view Toolbar() {
+  <div class="panel toolbar">
+    <Tool label="Start over" icon={icons.rotate_ccw} on.click={game.serve(game.round.pepper)}/>
+    <Tool
+      label={if playback.is_muted { "Unmute" } else { "Mute" }}
+      icon={if playback.is_muted { icons.volume_x } else { icons.volume_2 }}
+      on.click={playback.toggle_mute()}
+    />
+  </div>
+}
+
+view Tool(label: Str, icon: Drawing, ...button) {
+  <button class="ghost icon" aria-label={label} data-tip={label} ...><Icon name={icon}/></button>
 }

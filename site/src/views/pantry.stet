@@ -1,5 +1,6 @@
 // The peppers to choose from.
 import ../game
+import ../music/songbook { tune_for }
 import ../pepper { Pepper }
 import ./chili { Chili }
 
@@ -16,7 +17,7 @@ pub view Pantry() {
       >
         <Chili pepper={pepper}/>
         <b>{pepper.title}</b>
-        <small>"{pepper.seats().size} alarms"</small>
+        <small>"{tune_for(pepper).style} for {pepper.seats().size}"</small>
       </button>
     }
   </nav>

@@ -1,8 +1,10 @@
 // The round that's being played, and the clock that drives it.
+import storage
 import ./music/playback
 import ./pepper { Pepper }
 import ./plane { Point }
 import ./reading
+import ./records { Records }
 import ./round { Round }
 
 // A hidden tab gets no frames, so a long gap counts as a short one.
@@ -19,6 +21,12 @@ var pressed_point: Point? = none
 // While this is true, the next press brings yogurt in place of a ripple.
 pub var has_spoon = false
 
+// The tick at which this round was won.
+pub var chorus_tick: Int? = none
+
+live saved_records = storage.slot("records", Records {})
+
+pub live best_times = @saved_records.value
 pub live is_under_way = @round.is_bitten
 pub live readings = reading.readings(@round)
 
@@ -26,6 +34,7 @@ pub live readings = reading.readings(@round)
 pub fn serve(pepper: Pepper) {
   @round = Round(pepper)
   @progress = 0.0
+  @chorus_tick = none
   @has_spoon = false
 }
 
@@ -69,4 +78,12 @@ pub fn advance(seconds: F64) {
 fn tick() {
   @round.tick(@pressed_point)
   playback.band(@round, @readings)
+  if @chorus_tick is none and @round.band.is_in_chorus() { celebrate() }
+}
+
+fn celebrate() {
+  (pepper, ticks) = (@round.pepper, @round.band.clock)
+  @chorus_tick = ticks
+  @saved_records.change(it => it.add(pepper, ticks))
+  playback.effect(:cheer)
 }

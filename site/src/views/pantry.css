@@ -1,12 +1,12 @@
 nav.pantry {
   display: grid;
-  grid-template-columns: repeat(auto-fit, minmax(10rem, 1fr));
+  grid-template-columns: repeat(auto-fit, minmax(14rem, 1fr));
   padding: 0.4rem;
 }
 
 button {
   display: grid;
-  grid-template-columns: 2.6rem 1fr;
+  grid-template-columns: 2.6rem 1fr auto;
   gap: 0 0.35rem;
   align-items: center;
   padding: 0.3rem;
@@ -31,3 +31,13 @@ button[aria-pressed="true"] {
 }
 
 small { color: inherit }
+
+.best {
+  grid-area: 1 / 3 / 3;
+  padding: 0.2rem 0.45rem;
+  border-radius: 1rem;
+  color: var(--midnight);
+  background: var(--marigold);
+  font-size: 0.75rem;
+  font-weight: 700;
+}

@@ -2,6 +2,7 @@
 import ../game
 import ../music/songbook { tune_for }
 import ../pepper { Pepper }
+import ../records { time_text }
 import ./chili { Chili }
 
 pub view Pantry() {
@@ -18,6 +19,9 @@ pub view Pantry() {
         <Chili pepper={pepper}/>
         <b>{pepper.title}</b>
         <small>"{tune_for(pepper).style} for {pepper.seats().size}"</small>
+        if game.best_times.best(pepper) is some(ticks) {
+          <span class="best" data-tip="Your quickest full chorus">{time_text(pepper, ticks)}</span>
+        }
       </button>
     }
   </nav>

@@ -4,6 +4,7 @@ import ../game
 import ../hand
 import ../paint/easel { Easel }
 import ../tongue { picture_height, picture_width }
+import ./banner { Banner }
 import ./chili { Chili }
 
 pub view Stage() {
@@ -20,6 +21,7 @@ pub view Stage() {
       on.mount={await animate(element)}
     ></canvas>
     if not game.round.is_bitten { <BiteButton/> }
+    <Banner/>
   </div>
 }
 

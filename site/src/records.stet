@@ -1,0 +1,25 @@
+// The quickest full chorus with each pepper.
+import json { Json }
+import ./pepper { Pepper }
+
+type Ticks = Int where it >= 0
+
+// The keys are the peppers' names.
+pub data Records { best_ticks: Map<Text, Ticks> = Map() }
+pub Records is Json
+
+pub fn Records.best(self, pepper: Pepper) -> Int? { Int(try @best_ticks.get(pepper.name)) }
+
+pub fn Records.add(edit self, pepper: Pepper, ticks: Int) {
+  require ticks >= 0
+  claim @best(pepper) == min(ticks, (old @best(pepper)) else ticks)
+  claim every other: Pepper { other == pepper or @best(other) == old @best(other) }
+
+  @best_ticks[pepper.name] = min(ticks, @best(pepper) else ticks)
+}
+
+pub fn time_text(pepper: Pepper, ticks: Int) -> Text {
+  "{(F64(ticks) * pepper.tick_seconds()).to_fixed(1)} s"
+}
+
+expect time_text(:scotch_bonnet, 25 * 24) == "12.5 s"

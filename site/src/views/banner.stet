@@ -1,0 +1,31 @@
+// The sign that hangs over the lips when a round is over. It leaves the whole tongue in view.
+import ../game
+import ../records { time_text }
+
+pub view Banner() {
+  live pepper = game.round.pepper
+
+  if game.chorus_tick is some(tick) {
+    <section class="panel banner" aria-label="Result">
+      <hgroup>
+        <h2>"Full chorus!"</h2>
+        <p>"{time_text(@pepper, tick)}, with {game.round.spark_count().with_commas()} sparks"</p>
+      </hgroup>
+      if @pepper.hotter() is some(next) {
+        <button class="primary" on.click={game.serve(next)}>"Next: {next.title}"</button>
+      } else {
+        <button class="primary" on.click={game.serve(@pepper)}>"Play it again"</button>
+      }
+    </section>
+  } else if game.round.is_too_cool() {
+    <section class="panel banner" aria-label="Result">
+      <hgroup>
+        <h2>"Too much yogurt"</h2>
+        <p>
+          "The band needs {game.round.sparks_needed()} sparks, and has {game.round.spark_count()}."
+        </p>
+      </hgroup>
+      <button class="primary" on.click={game.serve(@pepper)}>"Try again"</button>
+    </section>
+  }
+}

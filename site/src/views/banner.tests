@@ -1,0 +1,42 @@
+import test_tabs { becomes_true, css, wait }
+import vectors { vec2 }
+import ../playing { big_drum, bite, drag, lower_flock, open_game, spoon_onto, text_of }
+
+with test_tabs
+
+test "three drags win the first tongue, whose time is shown and kept" {
+  set_time_limit(120s)
+  tab = open_game()
+  bite(tab)
+  drag(tab, lower_flock, big_drum)
+  drag(tab, vec2(370.0, 480.0), vec2(215.0, 340.0))
+  drag(tab, vec2(490.0, 480.0), vec2(645.0, 340.0))
+  wait(500ms)
+  expect text_of(tab, ".advice") == "That's everyone! Hold it for one bar."
+  expect not tab.is_visible(css(".banner"))
+
+  // The last ring joins on the beat at 4.8 seconds, and a bar takes 2.4.
+  expect becomes_true(3s, () => tab.is_visible("Full chorus!"))
+  wait(500ms)
+  expect text_of(tab, ".banner p") == "7.2 s, with 1,000 sparks"
+
+  tab.click("Next: Cayenne")
+  expect text_of(tab, "#playing") == "0 of 4 playing" and not tab.is_visible(css(".banner"))
+  tab.reload()
+  expect text_of(tab, "button:has(.best)") == "Jalapeño Palm-wine for 3 7.2 s"
+}
+
+test "the page says when yogurt has left too few sparks, and offers another try" {
+  set_time_limit(120s)
+  tab = open_game()
+  tab.click("Ghost pepper")
+  bite(tab)
+  for (x, y) in [(370.0, 500.0), (490.0, 500.0), (370.0, 620.0), (490.0, 620.0)] {
+    spoon_onto(tab, vec2(x, y))
+  }
+
+  expect text_of(tab, ".banner p")
+    == "The band needs 590 sparks, and has {text_of(tab, "#sparks b")}."
+  tab.click("Try again")
+  expect tab.is_visible("Take a bite") and not tab.is_visible(css(".banner"))
+}

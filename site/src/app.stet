@@ -32,6 +32,8 @@ view Advice() {
   <p class="panel advice" role="status">
     if game.has_spoon {
       "Drop the yogurt on the middle of a ring to refresh it. Every spark that it touches is lost."
+    } else if game.leader is not none {
+      "The bandleader is showing you how. Press on the tongue to take over."
     } else {
       {advice(game.round, game.readings)}
     }

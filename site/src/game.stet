@@ -1,5 +1,6 @@
 // The round that's being played, and the clock that drives it.
 import storage
+import ./bandleader { Bandleader }
 import ./music/playback
 import ./pepper { Pepper }
 import ./plane { Point }
@@ -24,6 +25,10 @@ pub var has_spoon = false
 // The tick at which this round was won.
 pub var chorus_tick: Int? = none
 
+// The computer player, while it's showing how it's done. A round that it has helped with sets no record.
+pub var leader: Bandleader? = none
+pub var was_helped = false
+
 live saved_records = storage.slot("records", Records {})
 
 pub live best_times = @saved_records.value
@@ -35,12 +40,21 @@ pub fn serve(pepper: Pepper) {
   @round = Round(pepper)
   @progress = 0.0
   @chorus_tick = none
+  @leader = none
+  @was_helped = false
   @has_spoon = false
 }
 
 pub fn bite() {
   @round.bite()
   playback.effect(:crunch)
+}
+
+pub fn demonstrate() {
+  serve(@round.pepper)
+  bite()
+  @leader = Bandleader(@round)
+  @was_helped = true
 }
 
 pub fn gulp_water() {
@@ -53,10 +67,21 @@ pub fn toggle_spoon() { @has_spoon = not @has_spoon }
 pub fn spoon_yogurt(center: Point) {
   @round.spoon_yogurt(center)
   @has_spoon = false
+  dismiss_leader()
   playback.effect(:plop)
 }
 
-pub fn press_at(point: Point) { @pressed_point = point }
+pub fn press_at(point: Point) {
+  @pressed_point = point
+  dismiss_leader()
+}
+
+fn dismiss_leader() {
+  if @leader is none { return }
+
+  @leader = none
+  @round.drop_ripple()
+}
 
 // The ripple goes at once. If it waited for a tick, a quick second press would drag it over there.
 pub fn let_go() {
@@ -76,7 +101,8 @@ pub fn advance(seconds: F64) {
 }
 
 fn tick() {
-  @round.tick(@pressed_point)
+  hand = if edit @leader is some(leader) { leader.play(@round) } else { @pressed_point }
+  @round.tick(hand)
   playback.band(@round, @readings)
   if @chorus_tick is none and @round.band.is_in_chorus() { celebrate() }
 }
@@ -84,6 +110,7 @@ fn tick() {
 fn celebrate() {
   (pepper, ticks) = (@round.pepper, @round.band.clock)
   @chorus_tick = ticks
-  @saved_records.change(it => it.add(pepper, ticks))
+  if not @was_helped { @saved_records.change(it => it.add(pepper, ticks)) }
+  dismiss_leader()
   playback.effect(:cheer)
 }

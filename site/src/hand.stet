@@ -12,7 +12,9 @@ var grip = Grip.lifted
 var is_in_sight = false
 var position: Point = vec2(F64(tongue.middle), F64(tongue.curve_start))
 
-pub live cursor: Cursor = if not @is_in_sight or not game.is_under_way {
+pub live cursor: Cursor = if game.leader is some(leader) and not game.has_spoon {
+  :bandleader(leader.hand)
+} else if not @is_in_sight or not game.is_under_way {
   :hidden
 } else if game.has_spoon {
   :spoon(@position)

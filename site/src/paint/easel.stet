@@ -1,5 +1,6 @@
 // Keeps the canvas sharp at any size, and paints each frame on it.
 import browser
+import vectors { vec2 }
 import ../pepper { Pepper }
 import ../plane { Point }
 import ../reading { readings }
@@ -7,13 +8,14 @@ import ../round { Round }
 import ../tongue { picture_height, picture_width }
 import ./embers { Embers }
 import ./mouth
-import ./drawing { Pen, offscreen }
+import ./drawing { Pen, label, offscreen }
+import ./dye { cream, hibiscus }
 import ./remedies
 import ./rings
 import ./waves { Wake }
 
 // What hovers over the cloth.
-pub type Cursor = hidden | hand(Point) | spoon(Point)
+pub type Cursor = hidden | hand(Point) | spoon(Point) | bandleader(Point)
 
 // The mouth is slow to paint, so it's kept in `backdrop` until the size or the pepper changes.
 pub type Easel {
@@ -75,6 +77,10 @@ fn Easel.paint_cursor(self, round: Round, cursor: Cursor) {
     :hidden => {}
     :hand(point) => waves.outline(@pen, point, 0.55)
     :spoon(point) => remedies.spoon(@pen, round, point, @tag_size)
+    :bandleader(point) => {
+      if round.ripple is none { waves.outline(@pen, point, 0.55) }
+      label(@pen, "Bandleader", point - vec2(0.0, 74.0), @tag_size, cream, hibiscus)
+    }
   }
 }
 

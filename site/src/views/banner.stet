@@ -11,7 +11,9 @@ pub view Banner() {
         <h2>"Full chorus!"</h2>
         <p>"{time_text(@pepper, tick)}, with {game.round.spark_count().with_commas()} sparks"</p>
       </hgroup>
-      if @pepper.hotter() is some(next) {
+      if game.was_helped {
+        <button class="primary" on.click={game.serve(@pepper)}>"Your turn"</button>
+      } else if @pepper.hotter() is some(next) {
         <button class="primary" on.click={game.serve(next)}>"Next: {next.title}"</button>
       } else {
         <button class="primary" on.click={game.serve(@pepper)}>"Play it again"</button>

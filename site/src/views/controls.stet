@@ -22,6 +22,13 @@ pub view Remedies() {
 
 pub view Toolbar() {
   <div class="panel toolbar">
+    <button
+      class="primary"
+      data-tip="Start over, and watch the bandleader"
+      on.click={game.demonstrate()}
+    >
+      "Show me"
+    </button>
     <Tool label="Start over" icon={icons.rotate_ccw} on.click={game.serve(game.round.pepper)}/>
     <Tool
       label={if playback.is_muted { "Unmute" } else { "Mute" }}

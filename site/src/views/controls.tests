@@ -46,3 +46,25 @@ test "a spoon that's interrupted or put back spills nothing" {
   drag(tab, lower_flock, big_drum)
   expect text_of(tab, "#sparks") == "1,000 sparks"
 }
+
+test "Show me wins in the browser too, and sets no record" {
+  set_time_limit(120s)
+  tab = open_game()
+  tab.set_frame_rate(4)
+  tab.click("Ghost pepper")
+  tab.click("Show me")
+  wait(20s)
+  expect text_of(tab, "#playing, #sparks") == "8 of 8 playing | 1,000 sparks"
+  tab.click("Your turn")
+  expect tab.is_visible("Take a bite") and text_of(tab, ".best") == ""
+}
+
+test "a press on the tongue takes over from the bandleader" {
+  set_time_limit(120s)
+  tab = open_game()
+  tab.set_frame_rate(4)
+  tab.click("Show me")
+  tab.click(tongue)
+  wait(4s)
+  expect text_of(tab, "#playing") == "0 of 3 playing"
+}

@@ -25,7 +25,8 @@ pub var has_spoon = false
 // The tick at which this round was won.
 pub var chorus_tick: Int? = none
 
-// The computer player, while it's showing how it's done. A round that it has helped with sets no record.
+// The computer player, while it's showing how it's done. A round that it has helped with sets no
+// record.
 pub var leader: Bandleader? = none
 pub var was_helped = false
 

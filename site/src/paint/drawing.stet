@@ -2,7 +2,7 @@
 import browser
 import math { tau }
 import ../plane { Point }
-import ./dye { Dye }
+import ./dye { Dye, midnight }
 
 pub type Pen = CanvasRenderingContext2D
 
@@ -61,6 +61,7 @@ pub fn label(pen: Pen, text: Str, center: Point, size: F64, ink: Dye, paper: Dye
   width = pen.measure_text(text).width + size
   pen.begin_path()
   pen.round_rect(center.x - width / 2.0, center.y - size * 0.75, width, size * 1.5, size)
+  stroke(pen, midnight, 5.0)
   fill(pen, paper)
   pen.fill_style = ink.css()
   pen.text_align = :center

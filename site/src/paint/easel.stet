@@ -1,11 +1,13 @@
 // Keeps the canvas sharp at any size, and paints each frame on it.
 import browser
 import vectors { vec2 }
+import ../beat { ticks_per_bar }
 import ../pepper { Pepper }
 import ../plane { Point }
-import ../reading { readings }
+import ../reading { Reading, readings }
 import ../round { Round }
 import ../tongue { picture_height, picture_width }
+import ./dance
 import ./embers { Embers }
 import ./mouth
 import ./drawing { Pen, label, offscreen }
@@ -60,6 +62,7 @@ pub fn Easel.paint(edit self, round: Round, progress: F64, cursor: Cursor) {
   @paint_cloth(ripple, time)
 
   alarms = readings(round)
+  @paint_dance(round, alarms, time)
   for reading in alarms { rings.draw(@pen, reading, time) }
   if round.last_gulp is some(tick) {
     mouth.on_cloth(@pen, () => remedies.splash(@pen, time - F64(tick)))
@@ -89,5 +92,17 @@ fn Easel.paint_cloth(edit self, ripple: Point?, time: F64) {
   mouth.on_cloth(@pen, () => {
     @wake.draw(@pen, time)
     if ripple is some(center) { waves.pucker(@pen, @backdrop, center, time) }
+  })
+}
+
+fn Easel.paint_dance(self, round: Round, alarms: [Reading], time: F64) {
+  mouth.light_hem(@pen, F64(round.band.together) / F64(ticks_per_bar))
+  if Window.matches_media("(prefers-reduced-motion: reduce)") { return }
+
+  mouth.on_cloth(@pen, () => {
+    for reading in alarms {
+      if reading.is_in_chorus { dance.petals(@pen, reading.seat.ring().center, time) }
+      dance.echoes(@pen, round, reading, time)
+    }
   })
 }

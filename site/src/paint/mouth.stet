@@ -8,6 +8,7 @@ import ./drawing { Pen, fill, stipple, stroke }
 import ./wax_print
 
 const hem_width = 18
+const below_teeth = 178
 
 // The corners of the mouth are this far in from the picture's sides, and this far down.
 const corner_x = 12.0
@@ -59,7 +60,7 @@ fn outline(pen: Pen, outset: Int, top: Int = 110) {
 // Keeps a drawing off the teeth and the hem.
 pub fn on_cloth(pen: Pen, draw_there: fn()) {
   pen.save()
-  outline(pen, -5, top: 178)
+  outline(pen, -5, top: below_teeth)
   pen.clip()
   draw_there()
   pen.restore()
@@ -95,6 +96,18 @@ fn hem(pen: Pen) {
   stipple(pen, cream, 7.0, 17.0)
   outline(pen, -3)
   stroke(pen, marigold, 3.0)
+}
+
+// Lights up this share of the hem, going round from one side to the other.
+pub fn light_hem(pen: Pen, share: F64) {
+  if share == 0.0 { return }
+
+  length = F64(2 * (curve_start - below_teeth)) + pi * F64(half_width + hem_width / 2)
+  pen.save()
+  outline(pen, hem_width / 2, top: below_teeth)
+  pen.set_line_dash([length * share, 2.0 * length])
+  stroke(pen, cream, 11.0)
+  pen.restore()
 }
 
 fn teeth(pen: Pen) {

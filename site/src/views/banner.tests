@@ -1,8 +1,13 @@
-import test_tabs { becomes_true, css, wait }
+import test_tabs { BrowserTab, becomes_true, css, wait }
 import vectors { vec2 }
-import ../playing { big_drum, bite, drag, lower_flock, open_game, spoon_onto, text_of }
+import ../playing { big_drum, bite, color_at, drag, lower_flock, open_game, spoon_onto, text_of }
 
 with test_tabs
+
+// An unlit hem has dark gaps between its dots.
+fn is_hem_lit(tab: BrowserTab, x: F64) -> Bool {
+  [190.0, 196.0, 202.0].all(y => color_at(tab, vec2(x, y)).r == 255)
+}
 
 test "three drags win the first tongue, whose time is shown and kept" {
   set_time_limit(120s)
@@ -14,11 +19,12 @@ test "three drags win the first tongue, whose time is shown and kept" {
   wait(500ms)
   expect text_of(tab, ".advice") == "That's everyone! Hold it for one bar."
   expect not tab.is_visible(css(".banner"))
+  expect is_hem_lit(tab, 779.0) and not is_hem_lit(tab, 81.0)
 
   // The last ring joins on the beat at 4.8 seconds, and a bar takes 2.4.
   expect becomes_true(3s, () => tab.is_visible("Full chorus!"))
   wait(500ms)
-  expect text_of(tab, ".banner p") == "7.2 s, with 1,000 sparks"
+  expect text_of(tab, ".banner p") == "7.2 s, with 1,000 sparks" and is_hem_lit(tab, 81.0)
 
   tab.click("Next: Cayenne")
   expect text_of(tab, "#playing") == "0 of 4 playing" and not tab.is_visible(css(".banner"))

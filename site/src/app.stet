@@ -1,8 +1,10 @@
 import widgets/tooltips
 import ./advice { advice }
+import ./commands
 import ./game
 import ./music/speaker { BrowserSpeaker, Speaker }
 import ./views/controls { Remedies, Toolbar }
+import ./views/help { Help }
 import ./views/pantry { Pantry }
 import ./views/roster { Roster }
 import ./views/stage { Stage }
@@ -10,7 +12,7 @@ import ./views/stage { Stage }
 with Speaker = BrowserSpeaker {}
 
 view Page() {
-  <main class="game light">
+  <main class="game light" on.keydown={commands.hear(event)}>
     <div class="wing">
       <h1 class="panel">
         <small>"The "</small><span>"Chili "</span><span>"Alarm "</span><span>"Band"</span>
@@ -24,6 +26,7 @@ view Page() {
       <Remedies/>
       <Roster/>
     </div>
+    if game.is_help_open { <Help on.close={game.show_help(false)}/> }
     <tooltips.Tooltips/>
   </main>
 }

@@ -30,10 +30,13 @@ pub var chorus_tick: Int? = none
 pub var leader: Bandleader? = none
 pub var was_helped = false
 
+pub var is_paused = false
+pub var is_help_open = false
+
 live saved_records = storage.slot("records", Records {})
 
 pub live best_times = @saved_records.value
-pub live is_under_way = @round.is_bitten
+pub live is_under_way = @round.is_bitten and not @is_paused and not @is_help_open
 pub live readings = reading.readings(@round)
 
 // Puts an unbitten pepper on a clean tongue.
@@ -43,6 +46,7 @@ pub fn serve(pepper: Pepper) {
   @chorus_tick = none
   @leader = none
   @was_helped = false
+  @is_paused = false
   @has_spoon = false
 }
 
@@ -57,6 +61,10 @@ pub fn demonstrate() {
   @leader = Bandleader(@round)
   @was_helped = true
 }
+
+pub fn toggle_pause() { @is_paused = @round.is_bitten and not @is_paused }
+
+pub fn show_help(is_open: Bool) { @is_help_open = is_open }
 
 pub fn gulp_water() {
   @round.gulp_water()

@@ -40,7 +40,7 @@ fn point_of(event: PointerEvent) -> Point {
 }
 
 pub fn press(event: PointerEvent) {
-  if event.button != 0 or @grip is :pointer(_) { return }
+  if not game.is_under_way or event.button != 0 or @grip is :pointer(_) { return }
 
   @grip = :pointer(event.id)
   move_to(point_of(event))
@@ -54,7 +54,7 @@ pub fn follow(event: PointerEvent) {
 pub fn lift(event: PointerEvent) {
   if @grip != :pointer(event.id) { return }
 
-  if game.has_spoon { game.spoon_yogurt(@position) }
+  if game.has_spoon and game.is_under_way { game.spoon_yogurt(@position) }
   release()
 }
 

@@ -1,11 +1,16 @@
-// The sign that hangs over the lips when a round is over. It leaves the whole tongue in view.
+// The sign that hangs over the lips when a round is paused or over. It leaves the whole tongue in view.
 import ../game
 import ../records { time_text }
 
 pub view Banner() {
   live pepper = game.round.pepper
 
-  if game.chorus_tick is some(tick) {
+  if game.is_paused {
+    <section class="panel banner">
+      <h2>"Paused"</h2>
+      <button class="primary" on.click={game.toggle_pause()}>"Carry on"</button>
+    </section>
+  } else if game.chorus_tick is some(tick) {
     <section class="panel banner" aria-label="Result">
       <hgroup>
         <h2>"Full chorus!"</h2>

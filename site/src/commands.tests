@@ -1,0 +1,47 @@
+import test_tabs { role, wait }
+import ./playing { big_drum, bite, drag, lower_flock, open_game, text_of, tongue }
+
+with test_tabs
+
+test "an alarm doesn't tire during a pause, or while the help is open" {
+  set_time_limit(120s)
+  tab = open_game()
+  bite(tab)
+  drag(tab, lower_flock, big_drum)
+  tab.set_frame_rate(4)
+  tab.press("p")
+  wait(1s)
+  tab.click("Carry on")
+  tab.click("How to play")
+  wait(1s)
+  expect tab.is_visible(role(:dialog))
+  tab.click("Got it")
+  expect text_of(tab, ".is-playing .caption") == "96 beats"
+  wait(1s)
+  expect text_of(tab, ".is-playing .caption") == "95 beats"
+}
+
+test "there's no yogurt before the bite or during a pause" {
+  set_time_limit(120s)
+  tab = open_game()
+  tab.press("y")
+  tab.press("p")
+  bite(tab)
+  tab.click(tongue)
+  tab.press("y")
+  tab.press("p")
+  tab.click(tongue)
+  expect text_of(tab, "#sparks") == "1,000 sparks"
+  tab.press("p")
+  tab.click(tongue)
+  expect text_of(tab, "#sparks") != "1,000 sparks"
+}
+
+test "starting over ends a pause, and puts the spoon back" {
+  set_time_limit(120s)
+  tab = open_game()
+  tab.click("Take a bite")
+  for key in ["y", "p", "r"] { tab.press(key) }
+  tab.click("Take a bite")
+  expect tab.is_enabled("Yogurt") and tab.attribute("Yogurt", "aria-pressed") == "false"
+}

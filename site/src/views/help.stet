@@ -1,0 +1,30 @@
+// The rules, for a player.
+import widgets/dialog
+import widgets/shortcuts
+import ../commands
+
+pub view Help(on.close) {
+  <dialog.Dialog class="panel help" aria-label="How to play" on.close={on.close()}>
+    <h2 tabindex="-1" autofocus>"How to play"</h2>
+    <p>
+      <b>"Herd. "</b>
+      "Press and drag to carry sparks along in a ripple. A quick slash cuts through them instead."
+    </p>
+    <p>
+      <b>"Ring. "</b>
+      "A ring with enough sparks joins in on the next beat. Keep them all going for a bar to win."
+    </p>
+    <p>
+      <b>"Rest. "</b>
+      "A ring that plays too long fades and goes numb, until you lead its sparks away for four beats. "
+      "The spiky ones tire quickly, so park herds beside them and sweep those in last."
+    </p>
+    <p>
+      <b>"Cool off. "</b>
+      "Water flings the sparks everywhere. Yogurt on the middle of a ring refreshes it at once, "
+      "but every spark that it touches is gone for good."
+    </p>
+    <shortcuts.Sheet commands={commands.all}/>
+    <button class="primary" on.click={on.close()}>"Got it"</button>
+  </dialog.Dialog>
+}

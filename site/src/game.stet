@@ -8,9 +8,6 @@ import ./reading
 import ./records { Records }
 import ./round { Round }
 
-// A hidden tab gets no frames, so a long gap counts as a short one.
-const longest_frame_seconds = 0.25
-
 pub var round = Round(:jalapeno)
 
 // How far time has got from one tick to the next, from 0 to 1.
@@ -102,7 +99,7 @@ pub fn let_go() {
 pub fn advance(seconds: F64) {
   if not @is_under_way { return }
 
-  @progress += min(seconds, longest_frame_seconds) / @round.pepper.tick_seconds()
+  @progress += seconds / @round.pepper.tick_seconds()
   while @progress >= 1.0 {
     @progress -= 1.0
     tick()

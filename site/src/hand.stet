@@ -5,12 +5,16 @@ import ./paint/easel { Cursor }
 import ./plane { Point }
 import ./tongue
 
-// There's one ripple, so it belongs to whatever pressed first.
-type Grip = lifted | pointer(id: Int)
+// In the picture's units a second.
+const arrow_speed = 480.0
+
+// There's one ripple, so a second finger has to wait for the first to lift.
+type Grip = lifted | pointer(id: Int) | space_bar
 
 var grip = Grip.lifted
+var held_keys = Set<Text>()
 var is_in_sight = false
-var position: Point = vec2(F64(tongue.middle), F64(tongue.curve_start))
+var position: Point = vec2(F64(tongue.middle), F64(tongue.root + tongue.tip) / 2.0)
 
 pub live cursor: Cursor = if game.leader is some(leader) and not game.has_spoon {
   :bandleader(leader.hand)
@@ -42,6 +46,7 @@ fn point_of(event: PointerEvent) -> Point {
 pub fn press(event: PointerEvent) {
   if not game.is_under_way or event.button != 0 or @grip is :pointer(_) { return }
 
+  release()
   @grip = :pointer(event.id)
   move_to(point_of(event))
 }
@@ -52,8 +57,10 @@ pub fn follow(event: PointerEvent) {
 
 // Yogurt lands when the press ends, so that a finger can aim it and see its price first.
 pub fn lift(event: PointerEvent) {
-  if @grip != :pointer(event.id) { return }
+  if @grip == :pointer(event.id) { finish_press() }
+}
 
+fn finish_press() {
   if game.has_spoon and game.is_under_way { game.spoon_yogurt(@position) }
   release()
 }
@@ -67,4 +74,47 @@ pub fn leave() { @is_in_sight = false }
 pub fn toggle_spoon() {
   release()
   game.toggle_spoon()
+}
+
+pub fn key_down(event: KeyEvent) {
+  if event.ctrl or event.alt or event.meta { return }
+
+  match event.key {
+    "ArrowLeft" | "ArrowRight" | "ArrowUp" | "ArrowDown" => @held_keys.add(event.key)
+    " " => if not event.repeat { press_space() }
+    else => return
+  }
+
+  event.prevent_default()
+}
+
+fn press_space() {
+  if not game.round.is_bitten {
+    game.bite()
+  } else if game.is_under_way and @grip == :lifted {
+    @grip = :space_bar
+    move_to(@position)
+  }
+}
+
+pub fn key_up(event: KeyEvent) {
+  @held_keys.swap_remove(event.key)
+  if event.key == " " and @grip == :space_bar { finish_press() }
+}
+
+// A key that's let go after the focus has moved on is never reported.
+pub fn release_keys() {
+  @held_keys = Set<Text>()
+  if @grip == :space_bar { release() }
+}
+
+pub fn follow_arrows(seconds: F64) {
+  if @held_keys.is_empty() or not game.is_under_way { return }
+
+  heading = vec2(axis("ArrowLeft", "ArrowRight"), axis("ArrowUp", "ArrowDown"))
+  move_to(@position + heading.normalize_or_zero() * (arrow_speed * seconds))
+}
+
+fn axis(back: Str, forward: Str) -> F64 {
+  (if @held_keys.has(forward) { 1.0 } else { 0.0 }) - (if @held_keys.has(back) { 1.0 } else { 0.0 })
 }

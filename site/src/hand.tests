@@ -62,3 +62,29 @@ test "a press just after a release starts a new ripple, and leaves the last herd
   wait(700ms)
   expect text_of(tab, ".is-playing b") == "Big drum | Iron bell"
 }
+
+test "the arrows and the space bar drag a herd" {
+  set_time_limit(120s)
+  tab = open_game()
+  bite(tab)
+  tab.key_down("space")
+  wait(100ms)
+  tab.key_down("down")
+  wait(500ms)
+  tab.key_up("down")
+  wait(200ms)
+  tab.key_up("space")
+  wait(600ms)
+  expect text_of(tab, ".is-playing b") == "Big drum"
+}
+
+test "keys that are held when the focus leaves are let go" {
+  set_time_limit(120s)
+  tab = open_game()
+  bite(tab)
+  tab.key_down("space")
+  tab.key_down("down")
+  tab.focus("Water")
+  wait(500ms)
+  expect shows_herd(tab, vec2(430.0, 625.0)) and not shows_herd(tab, big_drum)
+}

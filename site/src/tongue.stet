@@ -13,6 +13,7 @@ pub const root = 190
 
 // The tip is a half circle whose center is at this height.
 pub const curve_start = 625
+pub const tip = curve_start + half_width
 
 // Whether a whole circle lies on the tongue. This uses whole numbers, so that it can be proved.
 pub fn holds(x: Int, y: Int, radius: Int) -> Bool {
@@ -30,7 +31,7 @@ pub fn nearest(point: Point, margin: F64 = 0.0) -> Point {
 pub fn anywhere(edit rng: Rng) -> Point {
   loop {
     x = rng.between(middle - half_width, middle + half_width)
-    y = rng.between(root, curve_start + half_width)
+    y = rng.between(root, tip)
     if holds(x, y, 0) { return vec2(F64(x), F64(y)) }
   }
 }

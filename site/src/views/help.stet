@@ -8,7 +8,8 @@ pub view Help(on.close) {
     <h2 tabindex="-1" autofocus>"How to play"</h2>
     <p>
       <b>"Herd. "</b>
-      "Press and drag to carry sparks along in a ripple. A quick slash cuts through them instead."
+      "Press and drag to carry sparks along in a ripple. A quick slash cuts through them instead. "
+      "On a keyboard, steer with the arrows and hold Space to press."
     </p>
     <p>
       <b>"Ring. "</b>

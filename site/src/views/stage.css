@@ -8,6 +8,7 @@ canvas {
   width: 100%;
   aspect-ratio: 860 / 1000;
   touch-action: none;
+  border-radius: 1.5rem;
   cursor: grab;
   user-select: none;
   -webkit-tap-highlight-color: transparent;

@@ -7,12 +7,19 @@ import ../tongue { picture_height, picture_width }
 import ./banner { Banner }
 import ./chili { Chili }
 
+// A hidden tab gets no frames, so a long gap counts as a short one.
+const longest_frame_seconds = 0.25
+
 pub view Stage() {
   <div class="stage">
     <canvas
       id="tongue"
-      role="img"
-      aria-label="The tongue"
+      role="application"
+      aria-label="The tongue. Move with the arrow keys, and hold Space to drag sparks."
+      tabindex="0"
+      on.keydown={hand.key_down(event)}
+      on.keyup={hand.key_up(event)}
+      on.blur={hand.release_keys()}
       on.pointerdown={hand.press(event)}
       on.pointermove={hand.follow(event)}
       on.pointerup={hand.lift(event)}
@@ -32,7 +39,10 @@ view BiteButton() {
     class="plain bite"
     style.left="{100.0 * place.x / picture_width}%"
     style.top="{100.0 * place.y / picture_height}%"
-    on.click={game.bite()}
+    on.click={
+      game.bite()
+      Window.focus("tongue")
+    }
   >
     <Chili pepper={game.round.pepper}/>
     <span>"Take a bite"</span>
@@ -46,7 +56,9 @@ fn animate(canvas: HTMLCanvasElement) {
   loop {
     easel.paint(game.round, game.progress, hand.cursor)
     now = await Window.next_frame()
-    game.advance((now - last_frame) / 1000.0)
+    seconds = min((now - last_frame) / 1000.0, longest_frame_seconds)
+    hand.follow_arrows(seconds)
+    game.advance(seconds)
     last_frame = now
   }
 }

@@ -9,7 +9,7 @@ table opening(pepper: Pepper) -> Str {
   :piri_piri     => "Two touchy rings, far from the flock. Park a herd by each before you ring either."
   :scotch_bonnet => "Park three herds, and save the ring with the fewest beats for last."
   :fatalii       => "Sparks are getting scarce. Start a drag at the flock's edge to take a smaller herd."
-  :ghost         => "The whole band! Park a herd by each of the four corners, and then run one quick lap."
+  :ghost         => "The whole band! Park a herd by all four spiky rings, and then run one quick lap."
 }
 
 pub fn advice(round: Round, readings: [Reading]) -> Text {

@@ -4,12 +4,15 @@ import ./errand { Errand }
 import ./plane { Circle, Point, at_most, distance }
 import ./round { Round }
 
-const reaching_speed = 18.0
-const dragging_speed = 10.0
+const reaching_speed = 30.0
+const dragging_speed = 8.0
 const pause_ticks = 8
 
 // It fetches this many more sparks than it needs, since some drop off on the way.
 const spare_sparks = 30
+
+// A parked herd needs a few extra too, since there will be no time to top it up.
+const parking_margin = 12
 
 type Step = thinking | reaching(Errand) | dragging(Point) | pausing(ticks_left: Int)
 
@@ -81,5 +84,7 @@ fn Bandleader.neediest(self, round: Round) -> Int? {
 }
 
 fn Bandleader.shortfall(self, round: Round, index: Int) -> Int {
-  round.seats[index].need - round.flock.count_in(@goals(round)[index])
+  seat = round.seats[index]
+  margin = if seat.is_touchy() and not @is_finale { parking_margin } else { 0 }
+  seat.need + margin - round.flock.count_in(@goals(round)[index])
 }

@@ -21,3 +21,14 @@ test "every tongue can still be won after a gulp of water" {
   play_out(edit round)
   expect round.band.is_in_chorus()
 }
+
+test "on the hottest tongues, an alarm goes numb if nothing is parked" {
+  var round = Round(each(Pepper.scotch_bonnet, Pepper.fatalii, Pepper.ghost))
+  round.bite()
+  var leader = Bandleader { ..Bandleader(round), is_finale: true }
+  while not round.band.is_in_chorus() and round.band.alarms.all(alarm => alarm.phase != :numb) {
+    round.tick(leader.play(round))
+  }
+
+  expect not round.band.is_in_chorus()
+}

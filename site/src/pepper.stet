@@ -57,35 +57,35 @@ pub fn Pepper.seats(self) -> List<Seat> {
       Seat { player: :big_drum, x: 185, y: 590, need: 110, stamina: 96 },
       Seat { player: :log_drum, x: 675, y: 590, need: 110, stamina: 80 },
       Seat { player: :ankle_bells, x: 430, y: 290, need: 90, stamina: 64 },
-      Seat { player: :chimes, x: 190, y: 290, need: 60, stamina: 10 },
-      Seat { player: :tin_whistle, x: 670, y: 290, need: 60, stamina: 8 },
+      Seat { player: :chimes, x: 190, y: 290, need: 60, stamina: 8 },
+      Seat { player: :tin_whistle, x: 670, y: 290, need: 60, stamina: 7 },
     ]
     :scotch_bonnet => [
       Seat { player: :big_drum, x: 175, y: 280, need: 100, stamina: 112 },
       Seat { player: :iron_bell, x: 685, y: 280, need: 100, stamina: 96 },
       Seat { player: :log_drum, x: 430, y: 610, need: 90, stamina: 80 },
-      Seat { player: :talking_drum, x: 165, y: 640, need: 60, stamina: 14 },
-      Seat { player: :chimes, x: 695, y: 640, need: 60, stamina: 11 },
-      Seat { player: :tin_whistle, x: 430, y: 875, need: 60, stamina: 8 },
+      Seat { player: :talking_drum, x: 165, y: 640, need: 60, stamina: 11 },
+      Seat { player: :chimes, x: 695, y: 640, need: 60, stamina: 9 },
+      Seat { player: :tin_whistle, x: 430, y: 875, need: 60, stamina: 7 },
     ]
     :fatalii => [
       Seat { player: :big_drum, x: 175, y: 280, need: 100, stamina: 128 },
       Seat { player: :log_drum, x: 390, y: 280, need: 90, stamina: 112 },
       Seat { player: :ankle_bells, x: 340, y: 850, need: 90, stamina: 96 },
       Seat { player: :iron_bell, x: 545, y: 845, need: 80, stamina: 80 },
-      Seat { player: :chimes, x: 630, y: 275, need: 60, stamina: 13 },
-      Seat { player: :tin_whistle, x: 700, y: 470, need: 60, stamina: 10 },
-      Seat { player: :pea_whistle, x: 690, y: 675, need: 60, stamina: 7 },
+      Seat { player: :chimes, x: 630, y: 275, need: 60, stamina: 10 },
+      Seat { player: :tin_whistle, x: 700, y: 470, need: 60, stamina: 8 },
+      Seat { player: :pea_whistle, x: 690, y: 675, need: 60, stamina: 6 },
     ]
     :ghost => [
-      Seat { player: :big_drum, x: 430, y: 870, need: 100, stamina: 144 },
-      Seat { player: :log_drum, x: 430, y: 270, need: 90, stamina: 128 },
-      Seat { player: :iron_bell, x: 165, y: 530, need: 80, stamina: 112 },
-      Seat { player: :ankle_bells, x: 695, y: 530, need: 80, stamina: 96 },
-      Seat { player: :talking_drum, x: 170, y: 270, need: 60, stamina: 16 },
-      Seat { player: :chimes, x: 690, y: 270, need: 60, stamina: 13 },
-      Seat { player: :tin_whistle, x: 645, y: 785, need: 60, stamina: 10 },
-      Seat { player: :pea_whistle, x: 215, y: 785, need: 60, stamina: 7 },
+      Seat { player: :big_drum, x: 165, y: 620, need: 100, stamina: 144 },
+      Seat { player: :log_drum, x: 695, y: 620, need: 90, stamina: 128 },
+      Seat { player: :iron_bell, x: 235, y: 810, need: 80, stamina: 112 },
+      Seat { player: :ankle_bells, x: 625, y: 810, need: 80, stamina: 96 },
+      Seat { player: :talking_drum, x: 165, y: 415, need: 60, stamina: 12 },
+      Seat { player: :chimes, x: 300, y: 262, need: 60, stamina: 10 },
+      Seat { player: :tin_whistle, x: 560, y: 262, need: 60, stamina: 8 },
+      Seat { player: :pea_whistle, x: 695, y: 415, need: 60, stamina: 6 },
     ]
   }
 }
@@ -102,7 +102,7 @@ pub fn Pepper.bite_point(self) -> Point {
     :cayenne | :scotch_bonnet => vec2(430.0, 350.0)
     :piri_piri => vec2(430.0, 780.0)
     :fatalii => vec2(270.0, 565.0)
-    :ghost => vec2(430.0, 560.0)
+    :ghost => vec2(430.0, 680.0)
   }
 }
 

@@ -105,10 +105,10 @@ test "too much yogurt leaves too few sparks for a chorus" {
   var round = bitten(:ghost)
   for x in [340.0, 430.0, 520.0] {
     expect not round.is_too_cool()
-    round.spoon_yogurt(vec2(x, 560.0))
+    round.spoon_yogurt(vec2(x, 680.0))
   }
 
-  round.spoon_yogurt(vec2(430.0, 470.0))
+  round.spoon_yogurt(vec2(430.0, 590.0))
   expect round.sparks_needed() == 590 and round.is_too_cool()
 }
 
@@ -119,7 +119,7 @@ test "whatever the player does, every spark stays on the tongue" (moves: [Move; 
   round.bite()
   for move in moves {
     match move {
-      :sweep(x, y) => drag(edit round, vec2(430.0, 560.0), vec2(F64(x), F64(y)), ticks: 2)
+      :sweep(x, y) => drag(edit round, vec2(430.0, 680.0), vec2(F64(x), F64(y)), ticks: 2)
       :water => round.gulp_water()
       :yogurt(x, y) => round.spoon_yogurt(vec2(F64(x), F64(y)))
     }

@@ -1,4 +1,5 @@
-// The sign that hangs over the lips when a round is paused or over. It leaves the whole tongue in view.
+// The sign that hangs over the lips when a round is paused or over. It leaves the whole tongue in
+// view.
 import ../game
 import ../records { time_text }
 

@@ -37,7 +37,7 @@ test "the page says when yogurt has left too few sparks, and offers another try"
   tab = open_game()
   tab.click("Ghost pepper")
   bite(tab)
-  for (x, y) in [(370.0, 500.0), (490.0, 500.0), (370.0, 620.0), (490.0, 620.0)] {
+  for (x, y) in [(370.0, 620.0), (490.0, 620.0), (370.0, 740.0), (490.0, 740.0)] {
     spoon_onto(tab, vec2(x, y))
   }
 

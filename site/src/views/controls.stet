@@ -29,7 +29,12 @@ pub view Toolbar() {
     >
       "Show me"
     </button>
-    <Tool label={if game.is_paused { "Resume" } else { "Pause" }} icon={if game.is_paused { icons.play } else { icons.pause }} disabled={not game.round.is_bitten} on.click={game.toggle_pause()}/>
+    <Tool
+      label={if game.is_paused { "Resume" } else { "Pause" }}
+      icon={if game.is_paused { icons.play } else { icons.pause }}
+      disabled={not game.round.is_bitten}
+      on.click={game.toggle_pause()}
+    />
     <Tool label="Start over" icon={icons.rotate_ccw} on.click={game.serve(game.round.pepper)}/>
     <Tool
       label={if playback.is_muted { "Unmute" } else { "Mute" }}

@@ -4,7 +4,7 @@ import ./reading { Reading }
 import ./round { Round }
 
 table opening(pepper: Pepper) -> Str {
-  :jalapeno      => "Press on the sparks and drag a herd into each ring. Get every ring playing at once."
+  :jalapeno      => "Press on the sparks, and drag a herd into each ring. Its tag says how many it needs."
   :cayenne       => "The spiky ring is touchy. Park a herd just outside it, and sweep it in last."
   :piri_piri     => "Two touchy rings, far from the flock. Park a herd by each before you ring either."
   :scotch_bonnet => "Park three herds, and save the ring with the fewest beats for last."
@@ -13,7 +13,10 @@ table opening(pepper: Pepper) -> Str {
 }
 
 pub fn advice(round: Round, readings: [Reading]) -> Text {
-  if not round.is_bitten { return "Bite the chili to spill a thousand sparks of heat." }
+  if not round.is_bitten {
+    return "Bite the chili, herd its sparks into the rings, and get the whole band playing."
+  }
+
   if round.band.is_in_chorus() {
     return "Full chorus! The band plays on for as long as you like."
   }

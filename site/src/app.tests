@@ -39,3 +39,18 @@ test "the whole tongue is in view on any screen" {
     expect not tab.overflows_horizontally(css("html"))
   }
 }
+
+test "on a phone, choosing a pepper brings the tongue back into view" {
+  set_time_limit(120s)
+  tab = open_game()
+  tab.resize(390, 700)
+  tab.click("Ghost pepper")
+  expect tab.bounding_box(tongue).y >= 0.0
+}
+
+test "nothing that a person does at random breaks the page" {
+  set_time_limit(300s)
+  tab = open_game()
+  tab.set_frame_rate(2)
+  tab.run_random_steps(30)
+}

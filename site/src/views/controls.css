@@ -40,5 +40,5 @@ div.toolbar {
   padding: 0.35rem 0.4rem;
 }
 
-.toolbar button { color: var(--midnight) }
-.toolbar button:enabled:hover { background: #ffe4a6 }
+.toolbar .ghost { color: var(--midnight) }
+.toolbar .ghost:enabled:hover { background: #ffe4a6 }

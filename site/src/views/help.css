@@ -1,5 +1,6 @@
 dialog.help {
   display: grid;
+  grid-template-columns: minmax(0, 1fr);
   gap: 0.7rem;
   width: 36rem;
   margin: auto;
@@ -12,9 +13,13 @@ h2 {
   font-size: 1.6rem;
 }
 
+p { color: inherit }
+
 .help :global(dl) {
   display: grid;
   grid-template-columns: repeat(auto-fit, minmax(9rem, 1fr));
   gap: 0 1.5rem;
   margin: 0;
 }
+
+button { margin: 0 }

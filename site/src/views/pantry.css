@@ -30,7 +30,10 @@ button[aria-pressed="true"] {
   background: var(--indigo);
 }
 
-small { color: inherit }
+small {
+  grid-column: 2;
+  color: inherit;
+}
 
 .best {
   grid-area: 1 / 3 / 3;

@@ -5,6 +5,12 @@ import ../pepper { Pepper }
 import ../records { time_text }
 import ./chili { Chili }
 
+// On a phone, the peppers are a long way below the tongue.
+fn choose(pepper: Pepper) {
+  game.serve(pepper)
+  Window.scroll("html", 0, 0)
+}
+
 pub view Pantry() {
   live chosen = game.round.pepper
 
@@ -14,7 +20,7 @@ pub view Pantry() {
         class="plain"
         aria-label={pepper.title}
         aria-pressed={pepper == @chosen}
-        on.click={if pepper != @chosen { game.serve(pepper) }}
+        on.click={if pepper != @chosen { choose(pepper) }}
       >
         <Chili pepper={pepper}/>
         <b>{pepper.title}</b>

@@ -19,8 +19,10 @@ var pressed_point: Point? = none
 // While this is true, the next press brings yogurt in place of a ripple.
 pub var has_spoon = false
 
-// The tick at which this round was won.
-pub var chorus_tick: Int? = none
+// How things stood when this round was won.
+pub data Win { ticks: Int, sparks: Int }
+
+pub var win: Win? = none
 
 // The computer player, while it's showing how it's done. A round that it has helped with sets no
 // record.
@@ -40,7 +42,7 @@ pub live readings = reading.readings(@round)
 pub fn serve(pepper: Pepper) {
   @round = Round(pepper)
   @progress = 0.0
-  @chorus_tick = none
+  @win = none
   @leader = none
   @was_helped = false
   @is_paused = false
@@ -110,12 +112,12 @@ fn tick() {
   hand = if edit @leader is some(leader) { leader.play(@round) } else { @pressed_point }
   @round.tick(hand)
   playback.band(@round, @readings)
-  if @chorus_tick is none and @round.band.is_in_chorus() { celebrate() }
+  if @win is none and @round.band.is_in_chorus() { celebrate() }
 }
 
 fn celebrate() {
   (pepper, ticks) = (@round.pepper, @round.band.clock)
-  @chorus_tick = ticks
+  @win = Win { ticks, sparks: @round.spark_count() }
   if not @was_helped { @saved_records.change(it => it.add(pepper, ticks)) }
   dismiss_leader()
   playback.effect(:cheer)

@@ -11,11 +11,11 @@ pub view Banner() {
       <h2>"Paused"</h2>
       <button class="primary" on.click={game.toggle_pause()}>"Carry on"</button>
     </section>
-  } else if game.chorus_tick is some(tick) {
+  } else if game.win is some(win) {
     <section class="panel banner" aria-label="Result">
       <hgroup>
         <h2>"Full chorus!"</h2>
-        <p>"{time_text(@pepper, tick)}, with {game.round.spark_count().with_commas()} sparks"</p>
+        <p>"{time_text(@pepper, win.ticks)}, with {win.sparks.with_commas()} sparks"</p>
       </hgroup>
       if game.was_helped {
         <button class="primary" on.click={game.serve(@pepper)}>"Your turn"</button>

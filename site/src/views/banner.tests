@@ -24,6 +24,7 @@ test "three drags win the first tongue, whose time is shown and kept" {
   // The last ring joins on the beat at 4.8 seconds, and a bar takes 2.4.
   expect becomes_true(3s, () => tab.is_visible("Full chorus!"))
   wait(500ms)
+  spoon_onto(tab, big_drum)
   expect text_of(tab, ".banner p") == "7.2 s, with 1,000 sparks" and is_hem_lit(tab, 81.0)
 
   tab.click("Next: Cayenne")

@@ -37,6 +37,11 @@ pub type Round {
 
 // A pepper always spills the same way, so that two tries at it can be compared.
 pub fn Round.new(pepper: Pepper) -> Round {
+  claim result.seats == pepper.seats() and result.dollop is none
+  claim every i, seat in result.seats {
+    result.band.alarms[i].need == seat.need and result.band.alarms[i].is_fresh()
+  }
+
   seats = pepper.seats()
   band = Band(seats.map(seat => Alarm(seat.need, seat.stamina)))
   Round { pepper, seats, band, rng: random.new(Int(pepper)) }
@@ -67,11 +72,16 @@ pub fn Round.tick(edit self, hand: Point?) {
   claim @spark_count() <= old @spark_count()
   claim if old @dollop is none { @spark_count() == old @spark_count() and @dollop is none }
   claim if old @dollop is some(dollop) { @flock.count_in(dollop.circle) == 0 }
+
+  // An alarm joins only on a beat, and only for sparks that are really in its ring.
+  spec earlier = (old @band).alarms
   claim every i, alarm in @band.alarms {
-    before = (old @band).alarms[i]
-    has_joined = alarm.phase == :ringing and before.phase != :ringing
-    alarm.vigor() >= before.vigor() - 1 and (not has_joined or @band.clock % ticks_per_beat == 0)
+    if alarm.phase == :ringing and earlier[i].phase != :ringing {
+      @band.clock % ticks_per_beat == 0 and @flock.count_in(@seats[i].ring()) >= alarm.need
+    }
   }
+
+  claim every i, alarm in @band.alarms { alarm.vigor() >= earlier[i].vigor() - 1 }
 
   @ripple = hand.map(point => dragged(@ripple, point))
   @flock.tick(@pepper.fidget, @seats.map(Seat.ring), @ripple)
@@ -109,6 +119,10 @@ pub fn Round.spoon_yogurt(edit self, center: Point) {
   spec spoonful = Circle { center, radius: dollop_radius }
   claim @spark_count() == old @spark_count() - old @flock.count_in(spoonful)
   claim @flock.count_in(spoonful) == 0
+  claim every i, alarm in @band.alarms {
+    (alarm.phase == :ringing) == ((old @band).alarms[i].phase == :ringing)
+  }
+
   claim every i, seat in @seats {
     if spoonful.has(seat.ring().center) {
       @band.alarms[i].is_fresh()

@@ -8,10 +8,10 @@ import ../reading { Reading, readings }
 import ../round { Round }
 import ../tongue { picture_height, picture_width }
 import ./dance
-import ./embers { Embers }
-import ./mouth
 import ./drawing { Pen, label, offscreen }
 import ./dye { cream, hibiscus }
+import ./embers { Embers }
+import ./mouth
 import ./remedies
 import ./rings
 import ./waves { Wake }

@@ -8,9 +8,12 @@ import ../playing {
 
 with test_tabs
 
-// The red in a few pixels of the big drum's sunburst.
-fn drum_pose(tab: BrowserTab) -> List<Int> {
-  [-12.0, -6.0, 0.0, 6.0].map(x => color_at(tab, big_drum + vec2(x, -48.0)).r)
+// At rest, these twelve points are in the dark gaps between the rays of the big drum's sunburst.
+fn has_drum_turned(tab: BrowserTab) -> Bool {
+  gaps = List.filled_by(12, i => big_drum + direction((F64(i) + 0.5) / 12.0) * 47.0)
+
+  // Sparks redden the rays, so the line is drawn halfway between a gap's green and a ray's.
+  gaps.count(point => color_at(tab, point).g > 95) >= 6
 }
 
 test "a ring is marigold, and stays still until it's crowded, when it glows and spins" {
@@ -19,14 +22,21 @@ test "a ring is marigold, and stays still until it's crowded, when it glows and 
   rim = color_at(tab, big_drum + vec2(59.0, 0.0))
   expect (rim.r, rim.g, rim.b) == (255, 176, 18)
   beside = big_drum + vec2(80.0, 0.0)
-  resting = drum_pose(tab)
-  wait(200ms)
-  expect drum_pose(tab) == resting and color_at(tab, beside).g < 75
-
   bite(tab)
+  wait(100ms)
+  expect not has_drum_turned(tab) and color_at(tab, beside).g < 75
+
   drag(tab, lower_flock, big_drum)
   wait(700ms)
-  expect drum_pose(tab) != resting and color_at(tab, beside).g > 75
+
+  // It turns by one ray in 300 ms, so it's back in its resting pose on every third frame.
+  var turned_frames = 0
+  for _ in 0..3 {
+    wait(100ms)
+    if has_drum_turned(tab) { turned_frames += 1 }
+  }
+
+  expect turned_frames == 2 and color_at(tab, beside).g > 75
 }
 
 // The green of the whistle's rim, which is 176 in marigold and 107 in ash. The glow of sparks
@@ -42,6 +52,11 @@ test "a ring that's rung too long fades, goes numb, and recovers once its sparks
   crowd_the_touchy_whistle(tab)
   expect becomes_true(5s, () => whistle_caption(tab) == "5 beats")
   expect rim_green(tab) > 165
+
+  // With half of its beats left, its gauge runs down the right side and stops short of the left.
+  expect color_at(tab, touchy_whistle + vec2(59.5, 0.0)).g > 140
+  expect color_at(tab, touchy_whistle - vec2(59.5, 0.0)).g < 60
+
   expect becomes_true(5s, () => whistle_caption(tab) == "Fading: 2")
   expect 130 < rim_green(tab) < 145
   expect becomes_true(5s, () => whistle_caption(tab) == "Numb")

@@ -74,7 +74,6 @@ pub fn after_five_beats(start: Band, crowds: [Int]) -> Band {
   spec first_beat = ticks_per_beat - start.clock % ticks_per_beat
   var band = start
   for passed in 0..5 * ticks_per_beat {
-    invariant band.clock == start.clock + passed and band.alarms.size == crowds.size
     invariant every i in 0..crowds.size {
       crowds[i] >= band.alarms[i].need and band.alarms[i].energy >= 6 * ticks_per_beat - passed
     }

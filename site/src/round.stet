@@ -34,6 +34,16 @@ pub type Round {
   // There's only ever one chili. Each of its sparks is on the tongue, or went to the yogurt.
   claim @quenched >= 0
   claim @flock.sparks.size + @quenched == if @is_bitten { 1000 } else { 0 }
+  // A dollop is never larger than a spoonful, and never has more than a beat left to soak.
+  claim if @dollop is some(dollop) {
+    dollop.circle.radius == 58.0 and 1 <= dollop.ticks_left <= 24
+  }
+  // Only the spoon brings yogurt, and only the spoon and its soaking cost any sparks.
+  claim every pub method except [spoon_yogurt, tick] {
+    @spark_count() >= old @spark_count()
+      and @quenched == old @quenched
+      and identical(@dollop, old @dollop)
+  }
 
 // A pepper always spills the same way, so that two tries at it can be compared.
 pub fn Round.new(pepper: Pepper) -> Round {
@@ -73,6 +83,23 @@ pub fn Round.tick(edit self, hand: Point?) {
   claim if old @dollop is none { @spark_count() == old @spark_count() and @dollop is none }
   claim if old @dollop is some(dollop) { @flock.count_in(dollop.circle) == 0 }
 
+  // A soaking dollop puts out the sparks that have moved into its circle, and no other.
+  spec moved = moved_flock(old self, hand).sparks
+  claim if old @dollop is some(dollop) {
+    identical(@flock.sparks, moved.filter(spark => not dollop.circle.has(spark.position)))
+  } else {
+    identical(@flock.sparks, moved)
+  }
+
+  // It stays where it fell, until its time is up.
+  claim if old @dollop is some(dollop) {
+    if @dollop is some(left) {
+      identical(left.circle, dollop.circle) and left.ticks_left == dollop.ticks_left - 1
+    } else {
+      dollop.ticks_left == 1
+    }
+  }
+
   // An alarm joins only on a beat, and only for sparks that are really in its ring.
   spec earlier = (old @band).alarms
   claim every i, alarm in @band.alarms {
@@ -97,6 +124,14 @@ pub fn Round.tick(edit self, hand: Point?) {
   @band.tick(@crowds())
 }
 
+// Where a tick would leave the sparks if there were no yogurt. Only claims and tests call this.
+fn moved_flock(round: Round, hand: Point?) -> Flock {
+  ripple = hand.map(point => dragged(round.ripple, point))
+  var flock = round.flock
+  flock.tick(round.pepper.fidget, round.seats.map(Seat.ring), ripple)
+  flock
+}
+
 fn dragged(ripple: Ripple?, hand: Point) -> Ripple {
   var moved = ripple else Ripple { center: hand }
   moved.follow(hand)
@@ -119,6 +154,11 @@ pub fn Round.spoon_yogurt(edit self, center: Point) {
   spec spoonful = Circle { center, radius: dollop_radius }
   claim @spark_count() == old @spark_count() - old @flock.count_in(spoonful)
   claim @flock.count_in(spoonful) == 0
+  claim identical(
+    @flock.sparks,
+    (old @flock).sparks.filter(spark => not spoonful.has(spark.position)),
+  )
+  claim @dollop is some(dollop) and identical(dollop.circle, spoonful) and dollop.ticks_left == 24
   claim every i, alarm in @band.alarms {
     (alarm.phase == :ringing) == ((old @band).alarms[i].phase == :ringing)
   }

@@ -92,6 +92,26 @@ test "a dab of yogurt on the rim rescues nothing" {
   expect round.band.alarms[3].phase == :numb
 }
 
+test "for one beat, a dollop puts out the sparks that come within 58 of its middle, and no others" {
+  var round = bitten(:jalapeno)
+  center = vec2(430.0, 520.0)
+  round.spoon_yogurt(center)
+  after_spoon = round.spark_count()
+
+  // The hand pushes a herd into the dollop, and goes on pushing after it has soaked in.
+  for tick in 1..=30 {
+    hand = vec2(310.0 + 3.0 * F64(tick), 520.0)
+    gaps = moved_flock(round, hand).sparks.map(spark => (spark.position - center).length())
+    round.tick(hand)
+    expect round.spark_count() == gaps.count(gap => gap > 58.0 or tick > 24)
+    if tick >= 24 {
+      expect gaps.any(gap => gap < 58.0) and gaps.any(gap => 58.0 < gap < 60.0)
+    }
+  }
+
+  expect round.spark_count() < after_spoon - 50
+}
+
 test "yogurt is harmless once it has soaked in" {
   var round = bitten(:jalapeno)
   round.spoon_yogurt(vec2(430.0, 520.0))

@@ -36,6 +36,13 @@ pub fn Band.tick(edit self, crowds: [Int]) {
   // Nobody fades by more than a shade, so nobody goes numb from full color.
   claim every i in 0..@alarms.size { @alarms[i].vigor() >= before.alarms[i].vigor() - 1 }
 
+  // Until the chorus, each alarm gets one tick of its own, so all that `Alarm.tick` claims holds
+  // here too.
+  claim every i, alarm in before.alarms {
+    @alarms[i]
+      == if before.is_in_chorus() { alarm } else { ticked(alarm, crowds[i], @clock % 24 == 0) }
+  }
+
   // A chorus can't be lost once it's won. Until then, one silent alarm starts the count over.
   claim if before.is_in_chorus() {
     @is_in_chorus()
@@ -52,6 +59,13 @@ pub fn Band.tick(edit self, crowds: [Int]) {
   for i in 0..alarms.size { alarms[i].tick(crowds[i], is_on_beat(@clock)) }
   @together = if alarms.all(alarm => alarm.phase == :ringing) { @together + 1 } else { 0 }
   @alarms = alarms
+}
+
+// Only a claim calls this.
+fn ticked(start: Alarm, crowd: Int, is_beat: Bool) -> Alarm {
+  var alarm = start
+  alarm.tick(crowd, is_beat)
+  alarm
 }
 
 pub fn Band.refresh(edit self, index: Int) {

@@ -31,6 +31,11 @@ pub type Round {
   rng: Rng,
 }
   claim @band.alarms.size == @seats.size
+  // What's proved of a pepper's layout stays true for the whole round.
+  claim @seats == @pepper.seats()
+  claim every i, seat in @seats {
+    @band.alarms[i].need == seat.need and @band.alarms[i].stamina == seat.stamina
+  }
   // There's only ever one chili. Each of its sparks is on the tongue, or went to the yogurt.
   claim @quenched >= 0
   claim @flock.sparks.size + @quenched == if @is_bitten { 1000 } else { 0 }
@@ -44,6 +49,8 @@ pub type Round {
       and @quenched == old @quenched
       and identical(@dollop, old @dollop)
   }
+  // Only time and yogurt change an alarm.
+  claim every pub method except [spoon_yogurt, tick] { identical(@band, old @band) }
 
 // A pepper always spills the same way, so that two tries at it can be compared.
 pub fn Round.new(pepper: Pepper) -> Round {
@@ -60,7 +67,14 @@ pub fn Round.new(pepper: Pepper) -> Round {
 pub fn Round.spark_count(self) -> Int { @flock.sparks.size }
 
 // How many sparks are inside each ring.
-pub fn Round.crowds(self) -> List<Int> { @seats.map(seat => @flock.count_in(seat.ring())) }
+pub fn Round.crowds(self) -> List<Int> {
+  claim result.size == @seats.size
+  claim every i, seat in @seats {
+    result[i] == @flock.sparks.count(spark => seat.ring().has(spark.position))
+  }
+
+  @seats.map(seat => @flock.count_in(seat.ring()))
+}
 
 pub fn Round.sparks_needed(self) -> Int { @seats.sum(seat => seat.need) }
 
@@ -110,6 +124,9 @@ pub fn Round.tick(edit self, hand: Point?) {
 
   claim every i, alarm in @band.alarms { alarm.vigor() >= earlier[i].vigor() - 1 }
 
+  // The band gets one tick, with the sparks that are left in each ring, and nothing else.
+  claim @band == ticked_band(old @band, @crowds())
+
   @ripple = hand.map(point => dragged(@ripple, point))
   @flock.tick(@pepper.fidget, @seats.map(Seat.ring), @ripple)
   if @dollop is some(dollop) {
@@ -130,6 +147,15 @@ fn moved_flock(round: Round, hand: Point?) -> Flock {
   var flock = round.flock
   flock.tick(round.pepper.fidget, round.seats.map(Seat.ring), ripple)
   flock
+}
+
+// Only a claim calls this.
+fn ticked_band(start: Band, crowds: [Int]) -> Band {
+  require crowds.size == start.alarms.size
+
+  var band = start
+  band.tick(crowds)
+  band
 }
 
 fn dragged(ripple: Ripple?, hand: Point) -> Ripple {
@@ -159,6 +185,7 @@ pub fn Round.spoon_yogurt(edit self, center: Point) {
     (old @flock).sparks.filter(spark => not spoonful.has(spark.position)),
   )
   claim @dollop is some(dollop) and identical(dollop.circle, spoonful) and dollop.ticks_left == 24
+  claim @band.clock == old @band.clock and @band.together == old @band.together
   claim every i, alarm in @band.alarms {
     (alarm.phase == :ringing) == ((old @band).alarms[i].phase == :ringing)
   }

@@ -75,12 +75,12 @@ pub fn Band.refresh(edit self, index: Int) {
   @alarms[index].refresh()
 }
 
-// Wherever the clock stands, a band whose alarms are fresh and crowded wins within five beats.
-// Nothing calls this. It is here for its claim.
+// Wherever the clock stands, a band wins within five beats if its alarms are crowded and have six
+// beats left, as fresh ones do. The game never calls this. It is here for its claim.
 pub fn after_five_beats(start: Band, crowds: [Int]) -> Band {
   require crowds.size == start.alarms.size
   require every i in 0..crowds.size {
-    start.alarms[i].is_fresh() and crowds[i] >= start.alarms[i].need
+    start.alarms[i].energy >= 6 * ticks_per_beat and crowds[i] >= start.alarms[i].need
   }
 
   claim result.is_in_chorus()
@@ -98,4 +98,34 @@ pub fn after_five_beats(start: Band, crowds: [Int]) -> Band {
   }
 
   band
+}
+
+// No band is beyond saving. However tired or numb it is, five beats with every ring short of sparks
+// and five with every ring crowded bring the chorus. This too is here for its claim.
+pub fn after_a_comeback(start: Band, stragglers: [Int], crowds: [Int]) -> Band {
+  require stragglers.size == start.alarms.size and crowds.size == start.alarms.size
+  require every i, alarm in start.alarms { stragglers[i] < alarm.need <= crowds[i] }
+  claim result.is_in_chorus()
+
+  // An alarm may go numb before the first beat can stop it, so its rest may only start then.
+  spec first_beat = ticks_per_beat - start.clock % ticks_per_beat
+  var band = start
+  for passed in 0..5 * ticks_per_beat {
+    invariant every i in 0..crowds.size { band.alarms[i].need == start.alarms[i].need }
+    invariant if not band.is_in_chorus() and passed >= first_beat {
+      every i in 0..crowds.size { has_rested(band.alarms[i], passed - first_beat) }
+    }
+
+    band.tick(stragglers)
+  }
+
+  if band.is_in_chorus() { band } else { after_five_beats(band, crowds) }
+}
+
+spec fn has_rested(alarm: Alarm, ticks: Int) -> Bool {
+  match alarm.phase {
+    :quiet => alarm.energy >= min(2 * ticks, 6 * ticks_per_beat)
+    :ringing => false
+    :numb => alarm.rested >= ticks
+  }
 }

@@ -30,3 +30,10 @@ test "a touchy alarm that's rung too early spoils the chorus" {
   play(edit band, [50, 30], 1000)
   expect band.alarms[1].phase == :numb and band.together == 0
 }
+
+test "a band that's fading or numb comes back after a rest" {
+  var band = duo()
+  play(edit band, [0, 30], each(8 * 24..10 * 24))
+  expect band.alarms[1].vigor() <= 24
+  expect after_a_comeback(band, [49, 29], [50, 30]).is_in_chorus()
+}

@@ -47,7 +47,11 @@ fn Bandleader.approach(edit self, goal: Point, speed: F64) -> Bool {
 }
 
 fn Bandleader.plan(edit self, round: Round) -> Errand? {
-  if round.flock.sparks.any(spark => spark.landing is not none) { return none }
+  // Water undoes the parking, so it calls off the finale.
+  if round.flock.sparks.any(spark => spark.landing is not none) {
+    @is_finale = false
+    return none
+  }
 
   if round.band.alarms.any(alarm => alarm.phase == :numb) {
     @is_finale = false
@@ -66,14 +70,24 @@ fn Bandleader.goals(self, round: Round) -> List<Circle> {
   if @is_finale { round.seats.map(seat => seat.ring()) } else { @waiting_places }
 }
 
-// Drags a herd back out of a touchy ring that it has got into too soon.
+// Drags a herd back out of a touchy ring that it has got into too soon, or out of a numb one.
 fn Bandleader.rescue(self, round: Round) -> Errand? {
   if @is_finale { return none }
 
-  index = try round.seats.find_where(
-    seat => seat.is_touchy() and round.flock.count_in(seat.ring()) >= seat.need
-  )
-  Errand { from: round.seats[index].ring().center, to: @waiting_places[index].center }
+  for i, seat in round.seats {
+    if round.flock.count_in(seat.ring()) < seat.need { continue }
+
+    from = seat.ring().center
+    if seat.is_touchy() { return Errand { from, to: @waiting_places[i].center } }
+    if needs_rest(round, i) { return Errand { from, to: round.pepper.bite_point() } }
+  }
+
+  none
+}
+
+// Whether a seat's herd has to keep out of its waiting place, because that's a numb ring.
+fn needs_rest(round: Round, index: Int) -> Bool {
+  round.band.alarms[index].phase == :numb and not round.seats[index].is_touchy()
 }
 
 // The touchiest herds are the first to be parked, since that starts no clock, and the last to go
@@ -84,6 +98,8 @@ fn Bandleader.neediest(self, round: Round) -> Int? {
 }
 
 fn Bandleader.shortfall(self, round: Round, index: Int) -> Int {
+  if needs_rest(round, index) { return 0 }
+
   seat = round.seats[index]
   margin = if seat.is_touchy() and not @is_finale { parking_margin } else { 0 }
   seat.need + margin - round.flock.count_in(@goals(round)[index])

@@ -15,7 +15,7 @@ data Rig { context: AudioContext, synth: Synth }
 
 // A browser allows sound only after a click or a key press, so this is made for the first sound.
 var rig: Rig? = none
-var offset = 0.0
+var offset: F64? = none
 
 pub BrowserSpeaker is Speaker {
   fn play(self, sound: Sound, tune_time: F64?) { play_aloud(sound, tune_time) }
@@ -32,8 +32,9 @@ fn play_aloud(sound: Sound, tune_time: F64?) {
   }
 
   if tune_time is some(time) {
-    @offset = next_offset(@offset, time, context.current_time)
-    synth.play(sound, time + @offset)
+    next = next_offset(@offset, time, context.current_time)
+    @offset = next
+    synth.play(sound, time + next)
   } else {
     synth.play(sound, context.current_time)
   }

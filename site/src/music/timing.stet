@@ -3,10 +3,18 @@
 const usual_delay = 0.05
 const longest_delay = 0.15
 
-// The offset only changes when a pause or a new round has moved the two clocks apart.
-pub fn next_offset(offset: F64, tune_time: F64, speaker_time: F64) -> F64 {
-  delay = tune_time + offset - speaker_time
-  if 0.005 <= delay <= longest_delay { offset } else { speaker_time + usual_delay - tune_time }
+// The first note sets the offset. After that it only changes when a pause, a stall or a new round
+// has moved the two clocks apart.
+pub fn next_offset(offset: F64?, tune_time: F64, speaker_time: F64) -> F64 {
+  if offset is some(kept) and 0.005 <= tune_time + kept - speaker_time <= longest_delay {
+    return kept
+  }
+
+  speaker_time + usual_delay - tune_time
+}
+
+test "the first note gets the usual delay, even if the clocks nearly agree" {
+  expect (0.6 + next_offset(none, 0.6, 0.58)).is_near(0.63, 1e-9)
 }
 
 test "early and late frames leave the rhythm alone" {

@@ -9,6 +9,13 @@ pub type Status = waiting | ready | playing | fading | numb | resting
 pub data Reading { seat: Seat, alarm: Alarm, crowd: Int, is_in_chorus: Bool = false }
 
 pub fn readings(round: Round) -> List<Reading> {
+  claim result.size == round.seats.size
+  claim every i, reading in result {
+    reading.seat == round.seats[i]
+      and reading.alarm == round.band.alarms[i]
+      and reading.is_in_chorus == round.band.is_in_chorus()
+  }
+
   crowds = round.crowds()
   is_in_chorus = round.band.is_in_chorus()
   List.filled_by(crowds.size, i => {
@@ -29,6 +36,13 @@ pub fn Reading.is_ringing(self) -> Bool { @alarm.phase == :ringing }
 
 // How much of its color and its loudness it has, from 0 to 1.
 pub fn Reading.strength(self) -> F64 {
+  // Touchy or not, it has all of it until its last 96 ticks, and loses an equal share in each.
+  claim if @is_in_chorus or @alarm.energy >= 96 {
+    result == 1.0
+  } else {
+    (result * 96.0 - F64(@alarm.energy)).abs() <= 1e-9
+  }
+
   if @is_in_chorus { 1.0 } else { F64(@alarm.vigor()) / F64(fade_ticks) }
 }
 

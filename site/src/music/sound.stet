@@ -19,6 +19,17 @@ pub data Sound {
 
 // A soft pulse marks each beat, so that a player can feel it before anyone has joined.
 pub fn sounds_at(tick: Int, pepper: Pepper, readings: [Reading]) -> List<Sound> {
+  // An instrument is only heard while its alarm rings, and only as loud as that is strong.
+  claim every sound in result {
+    if sound.voice is :band(player) {
+      any reading in readings {
+        reading.seat.player == player
+          and reading.alarm.phase == :ringing
+          and identical(sound.volume, reading.strength())
+      }
+    }
+  }
+
   var sounds = readings.filter_map(reading => sound_of(reading, tick, pepper))
   if is_on_beat(tick) {
     sounds.push(Sound { voice: :pulse, pitch: tune_for(pepper).tonic })

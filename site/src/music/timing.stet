@@ -6,11 +6,34 @@ const longest_delay = 0.15
 // The first note sets the offset. After that it only changes when a pause, a stall or a new round
 // has moved the two clocks apart.
 pub fn next_offset(offset: F64?, tune_time: F64, speaker_time: F64) -> F64 {
+  // No note is ever put in the past, or more than a moment ahead.
+  claim if is_in_range(tune_time) and is_in_range(speaker_time) {
+    0.004 <= tune_time + result - speaker_time <= 0.151
+  }
+
   if offset is some(kept) and 0.005 <= tune_time + kept - speaker_time <= longest_delay {
     return kept
   }
 
   speaker_time + usual_delay - tune_time
+}
+
+// Rounding grows with the clocks, so the proofs stop at eleven days.
+spec fn is_in_range(time: F64) -> Bool { 0.0 <= time <= 1e6 }
+
+// Once a note has set the offset, one that's sent up to 40 ms earlier or later than that one was
+// leaves it alone. So at 25 frames a second or more, the rhythm is the tune's and not the frames'.
+pub proof fn jitter_leaves_the_rhythm_alone(
+  first_time: F64,
+  first_sent: F64,
+  time: F64,
+  sent: F64,
+) {
+  require is_in_range(first_time), is_in_range(first_sent), is_in_range(time), is_in_range(sent)
+  require -0.04 <= (sent - time) - (first_sent - first_time) <= 0.04
+
+  spec offset = next_offset(none, first_time, first_sent)
+  claim next_offset(offset, time, sent) == offset
 }
 
 test "the first note gets the usual delay, even if the clocks nearly agree" {

@@ -1,4 +1,4 @@
-// listen.py puts this in the built page, ahead of the page's own script. It takes over the frames
+// recorder.py puts this in the built page, ahead of the page's own script. It takes over the frames
 // and the speaker, acts out a scene, and sends back all that was heard. It judges nothing.
 const SAMPLE_RATE = 32000
 

@@ -13,6 +13,14 @@ import tempfile
 import threading
 from pathlib import Path
 
+# From 25 to 125 frames a second, in a pattern that never lines up with a beat.
+UNEVEN_FRAMES = [0.008, 0.040, 0.017, 0.033, 0.011, 0.039, 0.023]
+
+BITE = [["click", "Take a bite"], ["wait", 1.5]]
+
+# On the first tongue, a beat is 0.6 seconds, and this herd arrives during the fourth.
+CROWD_THE_DRUM = BITE + [["drag", [430, 580], [430, 810]]]
+
 
 class Recording:
     """Times are in seconds from the start of the scene."""
@@ -38,11 +46,20 @@ class Recording:
         return [time for time, last in zip(loud, [start] + loud) if time - last > 0.03]
 
 
-def record(steps, seconds, frame_gaps, warm_up):
-    """The speaker's clock stands still for `warm_up` seconds, as it does while a device opens."""
-    scene = {"steps": steps, "seconds": seconds, "frame_gaps": frame_gaps, "warm_up": warm_up}
+def listen(steps, seconds, warm_up=0):
+    """Takes the steps, and then lets the game run on for `seconds`.
+
+    The speaker's clock stands still for the first `warm_up` seconds, as while a device opens.
+    """
+    scene = {
+        "steps": steps + [["wait", seconds]],
+        "seconds": seconds + 6,  # This leaves room for the steps.
+        "frame_gaps": UNEVEN_FRAMES,
+        "warm_up": warm_up,
+    }
     replies = queue.Queue()
-    with serve(scene, replies) as server, tempfile.TemporaryDirectory(ignore_cleanup_errors=True) as profile:
+    folder = tempfile.TemporaryDirectory(ignore_cleanup_errors=True)
+    with serve(scene, replies) as server, folder as profile:
         threading.Thread(target=server.serve_forever, daemon=True).start()
         browser = open_browser(f"http://127.0.0.1:{server.server_port}/", profile)
         try:

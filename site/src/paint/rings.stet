@@ -18,6 +18,14 @@ table accent(status: Status) -> Dye {
 
 // `time` is in ticks.
 pub fn draw(pen: Pen, reading: Reading, time: F64) {
+  // Every ring's rim and motif turn from marigold to ash as its strength goes.
+  spec faded = ash.mix(marigold, reading.strength())
+  claim plate called
+  claim before plate(_, _, used) { identical(used, faded) }
+  claim before petals(_, _, used) { identical(used, faded) }
+  claim before sunburst(_, _, used) { identical(used, faded) }
+  claim before pinwheel(_, _, used) { identical(used, faded) }
+
   ring = reading.seat.ring()
   dye = ash.mix(marigold, reading.strength())
   turns = if reading.is_ringing() { time * turns_per_tick } else { 0.0 }

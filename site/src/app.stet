@@ -2,7 +2,9 @@ import widgets/tooltips
 import ./advice { advice }
 import ./commands
 import ./game
+import ./hand
 import ./music/speaker { BrowserSpeaker, Speaker }
+import ./round { Round }
 import ./views/controls { Remedies, Toolbar }
 import ./views/help { Help }
 import ./views/pantry { Pantry }
@@ -10,6 +12,9 @@ import ./views/roster { Roster }
 import ./views/stage { Stage }
 
 with Speaker = BrowserSpeaker {}
+
+// Nothing on the page spoons out yogurt but the end of a player's press on the tongue.
+claim never uses Round.spoon_yogurt except [hand.finish_press]
 
 view Page() {
   <main class="game light" on.keydown={commands.hear(event)}>

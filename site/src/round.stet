@@ -80,6 +80,13 @@ pub fn Round.sparks_needed(self) -> Int { @seats.sum(seat => seat.need) }
 
 // Whether yogurt has left too few sparks to fill every ring.
 pub fn Round.is_too_cool(self) -> Bool {
+  claim if @is_bitten and not @band.is_in_chorus() {
+    result == (1000 - @quenched < @seats.sum(seat => seat.need))
+  }
+
+  // Nobody is told to give up after winning, or while they have three quarters of the chili.
+  claim if result { not @band.is_in_chorus() and @quenched > 250 }
+
   @is_bitten and not @band.is_in_chorus() and @spark_count() < @sparks_needed()
 }
 
@@ -169,6 +176,7 @@ pub fn Round.drop_ripple(edit self) { @ripple = none }
 pub fn Round.gulp_water(edit self) {
   claim @spark_count() == old @spark_count()
   claim identical(@band, old @band) and identical(@dollop, old @dollop)
+  claim every spark in @flock.sparks { spark.landing is not none }
 
   @flock.scatter(edit @rng)
   @last_gulp = @band.clock

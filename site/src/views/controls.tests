@@ -1,5 +1,6 @@
 import test_tabs { becomes_true, wait }
 import vectors { vec2 }
+import ../plane { direction }
 import ../playing {
   big_drum, bite, color_at, crowd_the_touchy_whistle, drag, lower_flock, open_game, spoon_onto,
   text_of, tongue, touchy_whistle, whistle_caption,
@@ -33,6 +34,22 @@ test "yogurt rescues a numb ring at the price of its herd, one spoonful at a tim
   left = text_of(tab, "#sparks b").to_int() else panic("fewer than 1,000 has no comma")
   expect 750 < left <= 930
   expect tab.attribute("Yogurt", "aria-pressed") == "false"
+}
+
+test "a dollop is drawn as large as the circle in which it puts out sparks" {
+  set_time_limit(120s)
+  tab = open_game()
+  bite(tab)
+  bare_cloth = vec2(220.0, 680.0)
+  spoon_onto(tab, bare_cloth)
+  wait(100ms)
+
+  // Its scalloped edge lies between 51 and 58 from its middle.
+  for i in 0..7 {
+    way = direction(F64(i) / 7.0)
+    expect color_at(tab, bare_cloth + way * 49.0).g == 244
+    expect color_at(tab, bare_cloth + way * 61.0).g < 225
+  }
 }
 
 test "a spoon that's interrupted or put back spills nothing" {

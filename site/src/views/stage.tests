@@ -46,6 +46,13 @@ fn rim_green(tab: BrowserTab) -> Int {
   points.map(point => color_at(tab, point).g).sorted()[5]
 }
 
+// The red of the whistle's thorns while it's still, which is 228 when fresh and 98 in ash. This
+// takes the middle one of nine, since a spark or the tag may cover a few.
+fn thorn_red(tab: BrowserTab) -> Int {
+  points = List.filled_by(9, i => touchy_whistle + direction(F64(4 * i + 1) / 36.0) * 69.0)
+  points.map(point => color_at(tab, point).r).sorted()[4]
+}
+
 test "a ring that's rung too long fades, goes numb, and recovers once its sparks are led away" {
   set_time_limit(120s)
   tab = open_game()
@@ -60,11 +67,11 @@ test "a ring that's rung too long fades, goes numb, and recovers once its sparks
   expect becomes_true(5s, () => whistle_caption(tab) == "Fading: 2")
   expect 130 < rim_green(tab) < 145
   expect becomes_true(5s, () => whistle_caption(tab) == "Numb")
-  expect rim_green(tab) < 110
+  expect rim_green(tab) < 110 and thorn_red(tab) == 98
   expect text_of(tab, ".advice").starts_with("Tin whistle: numb!")
 
   drag(tab, touchy_whistle, vec2(480.0, 650.0))
   expect whistle_caption(tab) == "Resting"
   expect becomes_true(3s, () => whistle_caption(tab).ends_with(" / 70"))
-  expect rim_green(tab) > 165
+  expect rim_green(tab) > 165 and thorn_red(tab) == 228
 }

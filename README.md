@@ -4,9 +4,11 @@ A game in a web page. One bite spills a thousand sparks across a wax-print tongu
 the marigold rings, each of which adds a bell, a drum or a whistle to a dance tune, and keep the
 whole band going for a bar. There are six peppers, each with its own cloth and tune.
 
-    stet run --watch    # serves the page
-    stet test           # needs Node 22.15 or later, and Chromium
+    stet run --watch                         # serves the page
+    stet test                                # needs Node 22.15 or later, and Chromium
+    stet test --scripts                      # listens to the page too, which needs Python 3.10
     stet prove
+    stet run --release slow/every_gulp.stet  # takes about three minutes
 
 It's written in Stet, whose pages are experimental. It has only been tried in Chromium.
 
@@ -23,23 +25,74 @@ It's written in Stet, whose pages are experimental. It has only been tried in Ch
 
 ## Its rules
 
-| Rule | Proved | Only tested |
-|-|-|-|
-| There is only ever one chili | After the bite, the sparks on the tongue and those lost to yogurt add up to 1,000. A second bite does nothing. | That the sparks stay on the tongue, and the count on the page. |
-| Only yogurt removes sparks | Water removes none, and nor do time and dragging unless there's yogurt on the tongue. A spoonful removes just the sparks in its circle. | The geometry of a circle, and that yogurt soaks in. |
-| Every tongue can reach full chorus | Its alarms need at most 750 sparks, and its rings lie on the tongue without overlapping. Fresh alarms that are kept crowded reach the chorus within five beats. | That the sparks can be herded there in time. The bandleader wins all six tongues by dragging alone, from the bite and after a gulp of water. |
-| Alarms join on the beat | An alarm starts only on a beat, and only with enough sparks in its own ring. A quiet one that's crowded on a beat does start. | That its notes are sent to the speaker in time with the tune. |
-| Alarms fade before going numb | An alarm's strength falls by at most one step of 96 in a tick, and it goes numb only from the last step, so that takes four beats of ringing. | That the ring's color and loudness follow its strength. |
-| A numb alarm needs a rest | It makes no sound, and only time without its crowd counts as rest. Yogurt refreshes just the alarms whose middles it covers. | What the page says about it. |
+No rule rests on a check at run time. The proofs are about calls that return, so they don't rule out
+a panic. They all take `Circle.has` as the meaning of "inside", and that's only tested.
 
-Page tests cover the mouse, touch and keys, pausing, best times and the layout. No test hears the
-synthesizer itself.
+### There is only ever one chili
+
+- **Proved:** After the bite, the sparks on the tongue and those lost to yogurt add up to 1,000. A
+  second bite does nothing.
+- **Only tested:** That the sparks stay on the tongue, that they're drawn, and the count on the page.
+
+### Only yogurt removes sparks, and only those that it touches
+
+- **Proved:** A spoonful removes just the sparks within 58 of its middle. For at most a beat
+  afterward, it stays where it fell and removes just those that end a tick in that same circle. No
+  other move in a round removes any. Water throws every spark into the air, and loses none. The
+  compiler checks that only the code which ends a press on the tongue spoons out yogurt.
+- **Only tested:** That this takes the spoon in hand, that a dollop is drawn at its real size, and
+  that water spreads the sparks over the whole tongue.
+
+### Every tongue can reach full chorus
+
+- **Proved:** Its alarms need at most 750 sparks, and its rings lie on the tongue without
+  overlapping. Fresh alarms that are kept crowded reach the chorus within five beats. So do any
+  others, however tired or numb, after five beats with every ring short of sparks. A round counts as
+  lost just when it isn't won and yogurt has left fewer sparks than the rings need.
+- **Only tested:** That the sparks can be herded there in time. The bandleader only drags, and wins
+  all six tongues:
+  - from the bite;
+  - after one alarm or all of them have gone numb, and after one rescue by yogurt;
+  - after a gulp of water, by beat 300. `stet test` gulps at five or more moments on each tongue, and
+    slow/every_gulp.stet at every tick of its play. The worst takes it until beat 280.
+
+  That doesn't show that every position can be won, least of all one with barely enough sparks.
+
+### Alarms join on the beat
+
+- **Proved:** An alarm starts only on a beat, and only with enough sparks in its own ring. A quiet one
+  that's crowded on a beat does start. The time that's worked out for a note is never in the past,
+  and keeps to the tune if the note is sent up to 40 ms earlier or later than the one that set the
+  rhythm was. Those two hold for clocks of up to eleven days.
+- **Only tested:** That each instrument plays its whole part, and that notes are heard at those
+  times. test/rhythm.py times them to 3 ms, through uneven frames, a pause and a slow speaker.
+- Below 25 frames a second, a late frame can shift the whole tune, which then goes on from there.
+
+### Alarms visibly fade before going numb, and loudness follows strength
+
+- **Proved:** An alarm's strength falls by at most one step of 96 in a tick, and it goes numb only
+  from the last step, so that takes four beats of ringing. The code that draws any ring's rim and
+  motif is given ash and marigold mixed by that strength. Each of its notes has that as its volume.
+- **Only tested:** What reaches the screen and the speaker. Page tests read the pixels of a touchy
+  ring, and of a long-lasting drum, bell and whistle, as they fade. test/loudness.py measures a drum,
+  a bell and a whistle all the way down to silence.
+
+### A numb alarm needs a rest
+
+- **Proved:** It starts no note, and only time without its crowd counts as rest. Yogurt refreshes just
+  the alarms whose middles it covers, and nothing but time and yogurt changes an alarm.
+- **Only tested:** What the page says about it.
+
+Page tests also cover the mouse, touch and keys, pausing, best times and the layout. They can't hear,
+so the scripts in test/ run the built page in Chromium, and render its sound on a clock of their own.
+Nothing tests a real audio device.
 
 ## Choices where the brief was silent
 
 - A full chorus is every alarm ringing together for one bar. After that the round is won, and the
   band plays on without tiring.
 - Yogurt can leave too few sparks to win. The page then says so, and offers another try.
+- There's one dollop at a time, so a second spoonful ends the soaking of the first.
 - Starting over, or choosing another pepper, clears the tongue before the next bite.
 
 ## The code

@@ -1,17 +1,9 @@
 """Plays the built page in Chromium, with ear.js in it, and records what it sounds like."""
 import array
 import base64
-import http.server
-import json
 import math
-import os
-import queue
-import shutil
-import signal
-import subprocess
-import tempfile
-import threading
-from pathlib import Path
+
+from chromium import run_in_page
 
 # From 25 to 125 frames a second, in a pattern that never lines up with a beat.
 UNEVEN_FRAMES = [0.008, 0.040, 0.017, 0.033, 0.011, 0.039, 0.023]
@@ -57,71 +49,4 @@ def listen(steps, seconds, warm_up=0):
         "frame_gaps": UNEVEN_FRAMES,
         "warm_up": warm_up,
     }
-    replies = queue.Queue()
-    folder = tempfile.TemporaryDirectory(ignore_cleanup_errors=True)
-    with serve(scene, replies) as server, folder as profile:
-        threading.Thread(target=server.serve_forever, daemon=True).start()
-        browser = open_browser(f"http://127.0.0.1:{server.server_port}/", profile)
-        try:
-            heard = replies.get(timeout=120)
-        finally:
-            os.killpg(browser.pid, signal.SIGKILL)
-            browser.wait()
-            server.shutdown()
-
-    assert "error" not in heard, heard["error"]
-    return Recording(heard, warm_up)
-
-
-def serve(scene, replies):
-    site = Path(os.environ["SITE"])
-    page = (site / "index.html").read_text()
-    extras = {
-        "/": ("text/html", page.replace("<head>", '<head><script src="/ear.js"></script>')),
-        "/ear.js": ("text/javascript", Path(__file__).with_name("ear.js").read_text()),
-        "/scene": ("application/json", json.dumps(scene)),
-    }
-
-    class Handler(http.server.SimpleHTTPRequestHandler):
-        def __init__(self, *connection):
-            super().__init__(*connection, directory=site)
-
-        def do_GET(self):
-            if self.path in extras:
-                self.reply(*extras[self.path])
-            else:
-                super().do_GET()
-
-        def do_POST(self):
-            body = self.rfile.read(int(self.headers["content-length"]))
-            self.reply("text/plain", "")
-            replies.put(json.loads(body))
-
-        def reply(self, kind, text):
-            self.send_response(200)
-            self.send_header("content-type", f"{kind}; charset=utf-8")
-            self.end_headers()
-            self.wfile.write(text.encode())
-
-        def log_message(self, *_):
-            pass
-
-    return http.server.ThreadingHTTPServer(("127.0.0.1", 0), Handler)
-
-
-def open_browser(address, profile):
-    """This goes by the same settings as Stet's own page tests."""
-    names = [os.environ.get("CHROME"), os.environ.get("CHROME_PATH")]
-    names += ["chromium", "chromium-browser", "google-chrome"]
-    program = next((name for name in names if name and shutil.which(name)), None)
-    assert program, "Chromium isn't on PATH, and CHROME_PATH doesn't name it"
-
-    flags = ["--headless", "--disable-background-networking", f"--user-data-dir={profile}"]
-    if os.environ.get("STET_NO_BROWSER_SANDBOX") == "1":
-        flags.append("--no-sandbox")
-    return subprocess.Popen(
-        [program, *flags, address],
-        stdout=subprocess.DEVNULL,
-        stderr=subprocess.DEVNULL,
-        start_new_session=True,
-    )
+    return Recording(run_in_page("ear.js", scene), warm_up)

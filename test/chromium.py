@@ -11,13 +11,13 @@ import threading
 from pathlib import Path
 
 
-def run_in_page(script, scene):
+def run_in_page(script, scene, extra_flags=()):
     """The script fetches /scene, and this returns the JSON that it posts back."""
     replies = queue.Queue()
     folder = tempfile.TemporaryDirectory(ignore_cleanup_errors=True)
     with serve(script, scene, replies) as server, folder as profile:
         threading.Thread(target=server.serve_forever, daemon=True).start()
-        browser = open_browser(f"http://127.0.0.1:{server.server_port}/", profile)
+        browser = open_browser(f"http://127.0.0.1:{server.server_port}/", profile, extra_flags)
         try:
             report = replies.get(timeout=120)
         finally:
@@ -65,7 +65,7 @@ def serve(script, scene, replies):
     return http.server.ThreadingHTTPServer(("127.0.0.1", 0), Handler)
 
 
-def open_browser(address, profile):
+def open_browser(address, profile, extra_flags):
     """This goes by the same settings as Stet's own page tests."""
     names = [os.environ.get("CHROME"), os.environ.get("CHROME_PATH")]
     names += ["chromium", "chromium-browser", "google-chrome"]
@@ -76,7 +76,7 @@ def open_browser(address, profile):
     if os.environ.get("STET_NO_BROWSER_SANDBOX") == "1":
         flags.append("--no-sandbox")
     return subprocess.Popen(
-        [program, *flags, address],
+        [program, *flags, *extra_flags, address],
         stdout=subprocess.DEVNULL,
         stderr=subprocess.DEVNULL,
         start_new_session=True,

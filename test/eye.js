@@ -1,0 +1,53 @@
+// wiped_canvas.py puts this in the built page. It pauses a round, has the browser lose what was
+// drawn, and sends back how many pixels of the tongue are wrong afterward.
+const sleep = ms => new Promise(resolve => setTimeout(resolve, ms))
+const tongue = () => document.querySelector("#tongue")
+
+async function passFrames() {
+  for (let i = 0; i < 3; i++) await new Promise(requestAnimationFrame)
+}
+
+async function click(selector) {
+  while (!document.querySelector(selector)) await passFrames()
+  document.querySelector(selector).click()
+  await passFrames()
+}
+
+// This reads a copy, since Chromium takes a canvas that's often read off the GPU.
+function pixels() {
+  const { width, height } = tongue()
+  const pen = new OffscreenCanvas(width, height).getContext("2d", { willReadFrequently: true })
+  pen.drawImage(tongue(), 0, 0)
+  return new Uint32Array(pen.getImageData(0, 0, width, height).data.buffer)
+}
+
+async function damageAfter(mishap) {
+  const before = pixels()
+  await mishap()
+  await passFrames()
+  return pixels().filter((pixel, i) => pixel !== before[i]).length
+}
+
+function resetGraphics() {
+  chrome.gpuBenchmarking.terminateGpuProcessNormally()
+  return new Promise(resolve => tongue().addEventListener("contextrestored", resolve))
+}
+
+const scenes = {
+  async graphics_reset() {
+    return [await damageAfter(resetGraphics)]
+  },
+}
+
+async function perform() {
+  const scene = await (await fetch("/scene")).json()
+  await click(".bite")
+  await sleep(1500)
+  await click("[aria-label=Pause]")
+  return { colors: new Set(pixels()).size, damage: await scenes[scene]() }
+}
+
+addEventListener("load", async () => {
+  const seen = await perform().catch(error => ({ error: error.stack }))
+  await fetch("/seen", { method: "POST", body: JSON.stringify(seen) })
+})

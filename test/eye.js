@@ -3,6 +3,14 @@
 const sleep = ms => new Promise(resolve => setTimeout(resolve, ms))
 const tongue = () => document.querySelector("#tongue")
 
+// Every canvas that the page draws on, whether or not it's shown.
+const canvases = new Set()
+const getContext = HTMLCanvasElement.prototype.getContext
+HTMLCanvasElement.prototype.getContext = function (...options) {
+  canvases.add(this)
+  return getContext.apply(this, options)
+}
+
 async function passFrames() {
   for (let i = 0; i < 3; i++) await new Promise(requestAnimationFrame)
 }
@@ -33,9 +41,27 @@ function resetGraphics() {
   return new Promise(resolve => tongue().addEventListener("contextrestored", resolve))
 }
 
+// This is what a browser does to a canvas whose memory it has lost.
+function wipe(canvas) {
+  canvas.dispatchEvent(new Event("contextlost"))
+  canvas.getContext("2d").reset()
+  canvas.dispatchEvent(new Event("contextrestored"))
+}
+
 const scenes = {
   async graphics_reset() {
     return [await damageAfter(resetGraphics)]
+  },
+
+  async each_canvas() {
+    const damage = []
+    const count = canvases.size
+    for (let i = 0; i < count; i++) {
+      // The page may have replaced its hidden canvases, so these are counted from the newest.
+      damage.push(await damageAfter(() => wipe(i === 0 ? tongue() : [...canvases].at(-i))))
+    }
+
+    return damage
   },
 }
 

@@ -14,5 +14,10 @@ class WipedCanvas(unittest.TestCase):
     def test_the_tongue_looks_the_same_after_the_browser_resets_its_graphics(self):
         self.assertEqual(self.wrong_pixels("graphics_reset"), [0])
 
+    def test_the_tongue_looks_the_same_after_any_one_canvas_is_wiped(self):
+        damage = self.wrong_pixels("each_canvas")
+        self.assertGreater(len(damage), 1)
+        self.assertEqual(damage, [0] * len(damage))
+
 
 unittest.main()

@@ -11,8 +11,18 @@ pub fn offscreen(width: Int, height: Int) -> Pen {
   canvas = document.create_element("canvas")
   canvas.width = width
   canvas.height = height
-  canvas.get_context("2d") else panic("a new canvas has a 2D context")
+  pen = canvas.get_context("2d") else panic("a new canvas has a 2D context")
+  watch_for_wipe(pen)
+  pen
 }
+
+// A browser that resets its graphics wipes a canvas, and forgets its pen's settings. So a setting
+// that no drawing uses can tell whether that has happened.
+const telltale_miter = 7.0
+
+pub fn watch_for_wipe(pen: Pen) { pen.miter_limit = telltale_miter }
+
+pub fn was_wiped(pen: Pen) -> Bool { pen.miter_limit != telltale_miter }
 
 pub fn fill(pen: Pen, dye: Dye, opacity: F64 = 1.0) {
   pen.fill_style = dye.css(opacity: opacity)

@@ -8,7 +8,7 @@ import ../reading { Reading, readings }
 import ../round { Round }
 import ../tongue { picture_height, picture_width }
 import ./dance
-import ./drawing { Pen, label, offscreen }
+import ./drawing { Pen, label, offscreen, was_wiped, watch_for_wipe }
 import ./dye { cream, hibiscus }
 import ./embers { Embers }
 import ./mouth
@@ -19,10 +19,11 @@ import ./waves { Wake }
 // What hovers over the cloth.
 pub type Cursor = hidden | hand(Point) | spoon(Point) | bandleader(Point)
 
-// The mouth is slow to paint, so it's kept in `backdrop` until the size or the pepper changes.
+// The mouth is slow to paint, so it's kept in `backdrop` until the size or the pepper changes, or
+// the browser wipes it.
 pub type Easel {
   pen: Pen,
-  backdrop: HTMLCanvasElement,
+  backdrop: Pen,
   embers: Embers,
   wake: Wake = Wake(),
   tag_size: F64,
@@ -35,6 +36,7 @@ pub fn Easel.new(pen: Pen, pepper: Pepper) -> Easel {
   height = (picture_height * scale).to_int_clamped()
   pen.canvas.width = width
   pen.canvas.height = height
+  watch_for_wipe(pen)
 
   backdrop = offscreen(width, height)
   for each_pen in [pen, backdrop] { each_pen.scale(scale, F64(height) / picture_height) }
@@ -42,21 +44,24 @@ pub fn Easel.new(pen: Pen, pepper: Pepper) -> Easel {
 
   // Letters keep a readable size on a small screen, where everything else shrinks.
   tag_size = (11.0 * picture_width / F64(pen.canvas.client_width)).clamp(17.0, 28.0)
-  Easel { pen, backdrop: backdrop.canvas, embers: Embers(), tag_size, pepper }
+  Easel { pen, backdrop, embers: Embers(), tag_size, pepper }
 }
 
 fn sharp_width(canvas: HTMLCanvasElement) -> Int {
   (F64(canvas.client_width) * window.device_pixel_ratio).to_int_clamped(100, 1800)
 }
 
+fn Easel.is_intact(self) -> Bool {
+  not was_wiped(@pen) and not was_wiped(@backdrop) and @embers.is_intact()
+}
+
 // `progress` is how far this frame is from one tick to the next, from 0 to 1.
 pub fn Easel.paint(edit self, round: Round, progress: F64, cursor: Cursor) {
-  if round.pepper != @pepper or sharp_width(@pen.canvas) != @backdrop.width {
-    self = Easel(@pen, round.pepper)
-  }
+  is_resized = sharp_width(@pen.canvas) != @backdrop.canvas.width
+  if round.pepper != @pepper or is_resized or not @is_intact() { self = Easel(@pen, round.pepper) }
 
   @pen.clear_rect(0, 0, picture_width, picture_height)
-  @pen.draw_image(@backdrop, 0, 0, picture_width, picture_height)
+  @pen.draw_image(@backdrop.canvas, 0, 0, picture_width, picture_height)
   time = F64(round.band.clock) + progress
   ripple = round.ripple.map(fold => fold.center + fold.velocity * (progress - 1.0))
   @paint_cloth(ripple, time)
@@ -91,7 +96,7 @@ fn Easel.paint_cloth(edit self, ripple: Point?, time: F64) {
   @wake.follow(ripple, time)
   mouth.on_cloth(@pen, () => {
     @wake.draw(@pen, time)
-    if ripple is some(center) { waves.pucker(@pen, @backdrop, center, time) }
+    if ripple is some(center) { waves.pucker(@pen, @backdrop.canvas, center, time) }
   })
 }
 

@@ -3,13 +3,13 @@ import browser
 import vectors { vec2 }
 import ../spark { Spark }
 import ./dye { Dye, chili, cream, marigold }
-import ./drawing { Pen, circle, fill, offscreen }
+import ./drawing { Pen, circle, fill, offscreen, was_wiped }
 
 const stamp_pixels = 48
 const glow_size = 17.0
 
 // From the dullest to the hottest.
-pub type Embers { stamps: List<HTMLCanvasElement> }
+pub type Embers { stamps: List<Pen> }
 
 pub fn Embers.new() -> Embers {
   Embers {
@@ -17,7 +17,9 @@ pub fn Embers.new() -> Embers {
   }
 }
 
-fn stamp(core: Dye) -> HTMLCanvasElement {
+pub fn Embers.is_intact(self) -> Bool { not @stamps.any(was_wiped) }
+
+fn stamp(core: Dye) -> Pen {
   pen = offscreen(stamp_pixels, stamp_pixels)
   radius = F64(stamp_pixels) / 2.0
   glow = pen.create_radial_gradient(radius, radius, 0, radius, radius, radius)
@@ -28,7 +30,7 @@ fn stamp(core: Dye) -> HTMLCanvasElement {
   pen.fill_rect(0, 0, stamp_pixels, stamp_pixels)
   circle(pen, vec2(radius, radius), radius * 0.19)
   fill(pen, core)
-  pen.canvas
+  pen
 }
 
 pub fn Embers.draw(self, pen: Pen, sparks: [Spark], progress: F64) {
@@ -41,7 +43,7 @@ pub fn Embers.draw(self, pen: Pen, sparks: [Spark], progress: F64) {
     for behind in reverse 0..=tail {
       size = glow_size * (1.0 - 0.25 * F64(behind))
       place = spark.position + spark.velocity * (progress - 1.0 - 0.45 * F64(behind))
-      pen.draw_image(@stamps[heat], place.x - size / 2.0, place.y - size / 2.0, size, size)
+      pen.draw_image(@stamps[heat].canvas, place.x - size / 2.0, place.y - size / 2.0, size, size)
     }
   }
 }

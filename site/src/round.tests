@@ -112,6 +112,17 @@ test "for one beat, a dollop puts out the sparks that come within 58 of its midd
   expect round.spark_count() < after_spoon - 50
 }
 
+test "a second spoonful on bare cloth doesn't make the first one cheaper" {
+  var round = bitten(:jalapeno)
+  round.spoon_yogurt(vec2(430.0, 520.0))
+  for _ in 0..12 { round.tick(none) }
+  var with_second = copy round
+  with_second.spoon_yogurt(vec2(90.0, 190.0))
+  idle(edit round, 2)
+  idle(edit with_second, 2)
+  expect with_second.quenched == round.quenched
+}
+
 test "yogurt is harmless once it has soaked in" {
   var round = bitten(:jalapeno)
   round.spoon_yogurt(vec2(430.0, 520.0))

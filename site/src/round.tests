@@ -123,6 +123,30 @@ test "a second spoonful on bare cloth doesn't make the first one cheaper" {
   expect with_second.quenched == round.quenched
 }
 
+// A spoonful lands somewhere on the flock, and then a few ticks pass, or more than a beat.
+type Ticks = Int where 0 <= it <= 30
+data Serving { across: i8, down: i8, ticks: Ticks }
+
+test "each spoonful soaks for its own whole beat, whenever others land" (servings: [Serving; 3]) {
+  set_time_limit(120s)
+  var round = bitten(:jalapeno)
+  var spooned = List<(Point, Int)>()
+  for serving in servings {
+    center = vec2(430.0 + F64(serving.across), 520.0 + F64(serving.down))
+    round.spoon_yogurt(center)
+    spooned.push((center, round.band.clock))
+    for _ in 0..serving.ticks {
+      wet = spooned.filter(((_, tick)) => round.band.clock < tick + 24)
+      untouched = moved_flock(round, none).sparks.count(spark => {
+        wet.all(((middle, _)) => (spark.position - middle).length() > 58.0)
+      })
+
+      round.tick(none)
+      expect round.spark_count() == untouched
+    }
+  }
+}
+
 test "yogurt is harmless once it has soaked in" {
   var round = bitten(:jalapeno)
   round.spoon_yogurt(vec2(430.0, 520.0))

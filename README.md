@@ -36,10 +36,10 @@ a panic. They all take `Circle.has` as the meaning of "inside", and that's only 
 
 ### Only yogurt removes sparks, and only those that it touches
 
-- **Proved:** A spoonful removes just the sparks within 58 of its middle. For at most a beat
-  afterward, it stays where it fell and removes just those that end a tick in that same circle. No
-  other move in a round removes any. Water throws every spark into the air, and loses none. The
-  compiler checks that only the code which ends a press on the tongue spoons out yogurt.
+- **Proved:** A spoonful removes just the sparks within 58 of its middle. For one beat afterward,
+  whatever other spoonfuls land, it stays where it fell and removes just those that end a tick in that
+  same circle. No other move in a round removes any. Water throws every spark into the air, and loses
+  none. The compiler checks that only the code which ends a press on the tongue spoons out yogurt.
 - **Only tested:** That this takes the spoon in hand, that a dollop is drawn at its real size, and
   that water spreads the sparks over the whole tongue.
 
@@ -92,7 +92,6 @@ Nothing tests a real audio device.
 - A full chorus is every alarm ringing together for one bar. After that the round is won, and the
   band plays on without tiring.
 - Yogurt can leave too few sparks to win. The page then says so, and offers another try.
-- There's one dollop at a time, so a second spoonful ends the soaking of the first.
 - Starting over, or choosing another pepper, clears the tongue before the next bite.
 
 ## The code

@@ -63,10 +63,15 @@ pub fn Flock.scatter(edit self, edit rng: Rng) {
   for edit spark in @sparks { spark.landing = tongue.anywhere(edit rng) }
 }
 
-// Removes every spark in the circle, and no other.
-pub fn Flock.quench(edit self, circle: Circle) {
-  claim identical(@sparks, (old @sparks).filter(spark => not circle.has(spark.position)))
-  claim @sparks.size == old @sparks.size - old @count_in(circle) and @count_in(circle) == 0
+// Removes every spark that's in any of the circles, and no other. Returns how many that was.
+pub fn Flock.quench(edit self, circles: [Circle]) -> Int {
+  claim identical(
+    @sparks,
+    (old @sparks).filter(spark => not circles.any(circle => circle.has(spark.position))),
+  )
+  claim result == old @sparks.size - @sparks.size
 
-  @sparks.retain(spark => not circle.has(spark.position))
+  count = @sparks.size
+  @sparks.retain(spark => not circles.any(circle => circle.has(spark.position)))
+  count - @sparks.size
 }

@@ -22,7 +22,7 @@ pub type Round {
   pub readonly band: Band,
   pub readonly flock: Flock = Flock(),
   pub readonly ripple: Ripple? = none,
-  pub readonly dollop: Dollop? = none,
+  pub readonly dollops: List<Dollop> = [],
   // The tick of the latest gulp of water.
   pub readonly last_gulp: Int? = none,
   pub readonly is_bitten: Bool = false,
@@ -40,21 +40,21 @@ pub type Round {
   claim @quenched >= 0
   claim @flock.sparks.size + @quenched == if @is_bitten { 1000 } else { 0 }
   // A dollop is never larger than a spoonful, and never has more than a beat left to soak.
-  claim if @dollop is some(dollop) {
+  claim every dollop in @dollops {
     dollop.circle.radius == 58.0 and 1 <= dollop.ticks_left <= 24
   }
   // Only the spoon brings yogurt, and only the spoon and its soaking cost any sparks.
   claim every pub method except [spoon_yogurt, tick] {
     @spark_count() >= old @spark_count()
       and @quenched == old @quenched
-      and identical(@dollop, old @dollop)
+      and identical(@dollops, old @dollops)
   }
   // Only time and yogurt change an alarm.
   claim every pub method except [spoon_yogurt, tick] { identical(@band, old @band) }
 
 // A pepper always spills the same way, so that two tries at it can be compared.
 pub fn Round.new(pepper: Pepper) -> Round {
-  claim result.seats == pepper.seats() and result.dollop is none
+  claim result.seats == pepper.seats() and result.dollops.is_empty()
   claim every i, seat in result.seats {
     result.band.alarms[i].need == seat.need and result.band.alarms[i].is_fresh()
   }
@@ -101,24 +101,22 @@ pub fn Round.bite(edit self) {
 // Lets one tick pass. `hand` is where the player is pressing on the cloth, if anywhere.
 pub fn Round.tick(edit self, hand: Point?) {
   claim @spark_count() <= old @spark_count()
-  claim if old @dollop is none { @spark_count() == old @spark_count() and @dollop is none }
-  claim if old @dollop is some(dollop) { @flock.count_in(dollop.circle) == 0 }
+  claim if (old @dollops).is_empty() { @spark_count() == old @spark_count() }
+  claim every dollop in old @dollops { @flock.count_in(dollop.circle) == 0 }
 
-  // A soaking dollop puts out the sparks that have moved into its circle, and no other.
+  // Soaking dollops put out the sparks that have moved into their circles, and no other.
   spec moved = moved_flock(old self, hand).sparks
-  claim if old @dollop is some(dollop) {
-    identical(@flock.sparks, moved.filter(spark => not dollop.circle.has(spark.position)))
-  } else {
-    identical(@flock.sparks, moved)
-  }
+  spec wet = (old @dollops).map(dollop => dollop.circle)
+  claim identical(
+    @flock.sparks,
+    moved.filter(spark => not wet.any(circle => circle.has(spark.position))),
+  )
 
-  // It stays where it fell, until its time is up.
-  claim if old @dollop is some(dollop) {
-    if @dollop is some(left) {
-      identical(left.circle, dollop.circle) and left.ticks_left == dollop.ticks_left - 1
-    } else {
-      dollop.ticks_left == 1
-    }
+  // Each stays where it fell, until its time is up.
+  spec lasting = (old @dollops).filter(dollop => dollop.ticks_left > 1)
+  claim @dollops.size == lasting.size
+  claim every i, left in @dollops {
+    identical(left.circle, lasting[i].circle) and left.ticks_left == lasting[i].ticks_left - 1
   }
 
   // An alarm joins only on a beat, and only for sparks that are really in its ring.
@@ -136,15 +134,10 @@ pub fn Round.tick(edit self, hand: Point?) {
 
   @ripple = hand.map(point => dragged(@ripple, point))
   @flock.tick(@pepper.fidget, @seats.map(Seat.ring), @ripple)
-  if @dollop is some(dollop) {
-    @quench(dollop.circle)
-    @dollop = if dollop.ticks_left > 1 {
-      Dollop { ..dollop, ticks_left: dollop.ticks_left - 1 }
-    } else {
-      none
-    }
-  }
-
+  @quench(@dollops.map(dollop => dollop.circle))
+  @dollops = @dollops
+    .filter(dollop => dollop.ticks_left > 1)
+    .map(dollop => Dollop { ..dollop, ticks_left: dollop.ticks_left - 1 })
   @band.tick(@crowds())
 }
 
@@ -175,7 +168,7 @@ pub fn Round.drop_ripple(edit self) { @ripple = none }
 
 pub fn Round.gulp_water(edit self) {
   claim @spark_count() == old @spark_count()
-  claim identical(@band, old @band) and identical(@dollop, old @dollop)
+  claim identical(@band, old @band) and identical(@dollops, old @dollops)
   claim every spark in @flock.sparks { spark.landing is not none }
 
   @flock.scatter(edit @rng)
@@ -192,7 +185,9 @@ pub fn Round.spoon_yogurt(edit self, center: Point) {
     @flock.sparks,
     (old @flock).sparks.filter(spark => not spoonful.has(spark.position)),
   )
-  claim @dollop is some(dollop) and identical(dollop.circle, spoonful) and dollop.ticks_left == 24
+
+  // It has a whole beat to soak, and takes none from the dollops that are already there.
+  claim identical(@dollops, old @dollops + [Dollop { circle: spoonful, ticks_left: 24 }])
   claim @band.clock == old @band.clock and @band.together == old @band.together
   claim every i, alarm in @band.alarms {
     (alarm.phase == :ringing) == ((old @band).alarms[i].phase == :ringing)
@@ -207,14 +202,11 @@ pub fn Round.spoon_yogurt(edit self, center: Point) {
   }
 
   circle = Circle { center, radius: dollop_radius }
-  @dollop = Dollop { circle }
-  @quench(circle)
+  @dollops.push(Dollop { circle })
+  @quench([circle])
   for i, seat in @seats {
     if circle.has(seat.ring().center) { @band.refresh(i) }
   }
 }
 
-fn Round.quench(edit self, circle: Circle) {
-  @quenched += @flock.count_in(circle)
-  @flock.quench(circle)
-}
+fn Round.quench(edit self, circles: [Circle]) { @quenched += @flock.quench(circles) }

@@ -74,7 +74,7 @@ pub fn Easel.paint(edit self, round: Round, progress: F64, cursor: Cursor) {
   }
 
   @embers.draw(@pen, round.flock.sparks, progress)
-  if round.dollop is some(dollop) { remedies.yogurt(@pen, dollop) }
+  for dollop in round.dollops { remedies.yogurt(@pen, dollop) }
   if ripple is some(center) { waves.outline(@pen, center, 1.0) }
   for reading in alarms { rings.draw_tag(@pen, reading, @tag_size) }
   @paint_cursor(round, cursor)

@@ -47,9 +47,12 @@ pub fn yogurt(pen: Pen, dollop: Dollop) {
   })
 }
 
+fn price_tag(round: Round, center: Point) -> Text {
+  "costs {round.flock.count_in(Circle { center, radius: dollop_radius })}"
+}
+
 // Shows where a spoonful would land, and how many sparks it would cost.
 pub fn spoon(pen: Pen, round: Round, center: Point, letter_size: F64) {
-  price = round.flock.count_in(Circle { center, radius: dollop_radius })
   placed(pen, center, 0.1, () => {
     circle(pen, origin, dollop_radius)
     fill(pen, cream, opacity: 0.4)
@@ -60,7 +63,7 @@ pub fn spoon(pen: Pen, round: Round, center: Point, letter_size: F64) {
 
   label(
     pen,
-    "costs {price}",
+    price_tag(round, center),
     center - vec2(0.0, dollop_radius + letter_size),
     letter_size,
     midnight,

@@ -1,0 +1,17 @@
+// What the spoon said, and the sparks that were lost when it fell and by the time it had soaked in.
+data Bill { tag: Text, at_once: Int, in_all: Int }
+
+fn bill_for(center: Point, ticks_since_bite: Int) -> Bill {
+  var round = Round(:jalapeno)
+  round.bite()
+  for _ in 0..ticks_since_bite { round.tick(none) }
+  tag = price_tag(round, center)
+  round.spoon_yogurt(center)
+  at_once = round.quenched
+  for _ in 0..24 { round.tick(none) }
+  Bill { tag, at_once, in_all: round.quenched }
+}
+
+test "the spoon warns that a spoonful in the flock can cost more than it covers" {
+  expect bill_for(vec2(430.0, 520.0), 72) == Bill { tag: "costs 148+", at_once: 148, in_all: 192 }
+}

@@ -15,3 +15,9 @@ fn bill_for(center: Point, ticks_since_bite: Int) -> Bill {
 test "the spoon warns that a spoonful in the flock can cost more than it covers" {
   expect bill_for(vec2(430.0, 520.0), 72) == Bill { tag: "costs 148+", at_once: 148, in_all: 192 }
 }
+
+test "the spoon's price is true wherever and whenever it falls" (across: i8, down: i8, ticks: u8) {
+  set_time_limit(120s)
+  bill = bill_for(vec2(430.0, 520.0) + vec2(F64(across), F64(down)) * 2.0, ticks)
+  expect bill.tag == "costs {bill.in_all}" or bill.tag == "costs {bill.at_once}+"
+}

@@ -21,6 +21,7 @@ It's written in Stet, whose pages are experimental. It has only been tried in Ch
 - A numb ring recovers after four beats without its crowd.
 - **Water** (W) flings every spark across the tongue. **Yogurt** (Y) on the middle of a ring refreshes
   it at once, and puts out every spark that it touches during the beat that it takes to soak in.
+  So the price on the spoon is the least that it will cost.
 - **Show me** starts over, and has a bandleader play the tongue. That round sets no best time.
 
 ## Its rules

@@ -47,8 +47,9 @@ pub fn yogurt(pen: Pen, dollop: Dollop) {
   })
 }
 
+// The plus is for the sparks that will fly into the dollop while it soaks.
 fn price_tag(round: Round, center: Point) -> Text {
-  "costs {round.flock.count_in(Circle { center, radius: dollop_radius })}"
+  "costs {round.flock.count_in(Circle { center, radius: dollop_radius })}+"
 }
 
 // Shows where a spoonful would land, and how many sparks it would cost.

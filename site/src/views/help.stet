@@ -23,7 +23,7 @@ pub view Help(on.close) {
     <p>
       <b>"Cool off. "</b>
       "Water flings the sparks everywhere. Yogurt on the middle of a ring refreshes it at once, "
-      "but every spark that it touches is gone for good."
+      "but every spark that it touches as it soaks in is gone for good."
     </p>
     <shortcuts.Sheet commands={commands.all}/>
     <button class="primary" on.click={on.close()}>"Got it"</button>

@@ -1,4 +1,5 @@
 import vectors { vec2 }
+import ./bandleader { Bandleader }
 import ./tongue
 
 fn idle(edit round: Round, beats: Int) {
@@ -165,6 +166,30 @@ test "too much yogurt leaves too few sparks for a chorus" {
 
   round.spoon_yogurt(vec2(430.0, 590.0))
   expect round.sparks_needed() == 590 and round.is_too_cool()
+}
+
+// The whole band has been ringing for this many ticks.
+fn in_the_last_bar(pepper: Pepper, ticks: Int) -> Round {
+  var round = Round(pepper)
+  round.bite()
+  var leader = Bandleader(round)
+  while round.band.together < ticks { round.tick(leader.play(round)) }
+  round
+}
+
+fn spoon_until_short(edit round: Round) {
+  while round.spark_count() >= round.sparks_needed() {
+    round.spoon_yogurt(round.flock.sparks[0].position)
+  }
+}
+
+test "yogurt in the last beat before the chorus doesn't make the round count as lost" {
+  var round = in_the_last_bar(:ghost, 80)
+  spoon_until_short(edit round)
+  was_too_cool = round.is_too_cool()
+  idle(edit round, 1)
+  expect round.band.is_in_chorus()
+  expect not was_too_cool
 }
 
 type Move = sweep(x: i16, y: i16) | water | yogurt(x: i16, y: i16)

@@ -129,6 +129,9 @@ pub fn Round.tick(edit self, hand: Point?) {
 
   claim every i, alarm in @band.alarms { alarm.vigor() >= earlier[i].vigor() - 1 }
 
+  // Nobody is told that they've lost as they're about to win.
+  claim if old @is_too_cool() { not @band.is_in_chorus() }
+
   // The band gets one tick, with the sparks that are left in each ring, and nothing else.
   claim @band == ticked_band(old @band, @crowds())
 

@@ -192,6 +192,23 @@ test "yogurt in the last beat before the chorus doesn't make the round count as 
   expect not was_too_cool
 }
 
+test "wherever in the last bar the sparks run short, the round is won or lost, and never both" {
+  set_time_limit(120s)
+  var start = in_the_last_bar(each(Pepper.jalapeno, Pepper.ghost), 1)
+  while not start.band.is_in_chorus() {
+    var round = copy start, was_too_cool = false
+    spoon_until_short(edit round)
+    for tick in 0..=30 {
+      expect round.is_too_cool() or not was_too_cool
+      expect tick < 24 or round.is_too_cool() != round.band.is_in_chorus()
+      was_too_cool = round.is_too_cool()
+      round.tick(none)
+    }
+
+    start.tick(none)
+  }
+}
+
 type Move = sweep(x: i16, y: i16) | water | yogurt(x: i16, y: i16)
 
 test "whatever the player does, every spark stays on the tongue" (moves: [Move; 4]) {

@@ -49,9 +49,10 @@ a panic. They all take `Circle.has` as the meaning of "inside", and that's only 
 - **Proved:** Its alarms need at most 750 sparks, and its rings lie on the tongue without
   overlapping. Fresh alarms that are kept crowded reach the chorus within five beats. So do any
   others, however tired or numb, after five beats with every ring short of sparks. A round counts as
-  lost just when it isn't won and yogurt has left fewer sparks than the rings need.
-- **Only tested:** That the sparks can be herded there in time. The bandleader only drags, and wins
-  all six tongues:
+  lost just when yogurt has left fewer sparks than the rings need, and the winning bar isn't under way
+  or over. No tick takes a round from lost to won.
+- **Only tested:** That a lost round stays lost, and that the sparks can be herded into the rings in
+  time. The bandleader only drags, and wins all six tongues:
   - from the bite;
   - after one alarm or all of them have gone numb, and after one rescue by yogurt;
   - after a gulp of water, by beat 300. `stet test` gulps at five or more moments on each tongue, and

@@ -78,16 +78,17 @@ pub fn Round.crowds(self) -> List<Int> {
 
 pub fn Round.sparks_needed(self) -> Int { @seats.sum(seat => seat.need) }
 
-// Whether yogurt has left too few sparks to fill every ring.
+// Whether yogurt has left too few sparks to fill every ring. A whole band that's ringing plays on
+// until the next beat, and may finish its bar by then, so the answer waits for that.
 pub fn Round.is_too_cool(self) -> Bool {
-  claim if @is_bitten and not @band.is_in_chorus() {
+  claim if @is_bitten and @band.together == 0 {
     result == (1000 - @quenched < @seats.sum(seat => seat.need))
   }
 
   // Nobody is told to give up after winning, or while they have three quarters of the chili.
   claim if result { not @band.is_in_chorus() and @quenched > 250 }
 
-  @is_bitten and not @band.is_in_chorus() and @spark_count() < @sparks_needed()
+  @is_bitten and @band.together == 0 and @spark_count() < @sparks_needed()
 }
 
 pub fn Round.bite(edit self) {

@@ -1,4 +1,4 @@
-import test_tabs { css, wait }
+import test_tabs { BrowserTab, css, wait }
 import ./playing {
   big_drum, bite, color_at, drag, glide, lower_flock, on_screen, open_game, shows_herd, text_of,
   tongue,
@@ -87,4 +87,31 @@ test "keys that are held when the focus leaves are let go" {
   tab.focus("Water")
   wait(500ms)
   expect shows_herd(tab, vec2(430.0, 625.0)) and not shows_herd(tab, big_drum)
+}
+
+// The spoon's rim is cream.
+fn shows_spoon(tab: BrowserTab, center: Point) -> Bool {
+  wait(200ms)
+  color_at(tab, center - vec2(58.0, 0.0)).g == 244
+}
+
+test "a spoon that's picked up by keyboard shows where it will land" {
+  set_time_limit(120s)
+  tab = open_game()
+  tab.press_in("Take a bite", "enter")
+  tab.press("y")
+  expect shows_spoon(tab, vec2(430.0, 577.5))
+}
+
+test "a second finger doesn't hide the spoon that the first is aiming" {
+  set_time_limit(120s)
+  tab = open_game()
+  bite(tab)
+  tab.click("Yogurt")
+  pixel = on_screen(tab, big_drum)
+  tab.finger_down(tongue, pixel.x, pixel.y)
+  expect shows_spoon(tab, big_drum)
+  tab.finger_down(tongue, 100.0, 200.0, finger: 2)
+  tab.finger_up(finger: 2)
+  expect shows_spoon(tab, big_drum)
 }

@@ -28,6 +28,9 @@ pub live cursor: Cursor = if game.leader is some(leader) and not game.has_spoon 
   :hidden
 }
 
+// Yogurt can't be taken back, so whenever a press could drop some, the player can see where.
+tested claim if game.has_spoon and game.is_under_way { @cursor == :spoon(@position) }
+
 fn move_to(point: Point) {
   @position = tongue.nearest(point)
   @is_in_sight = true

@@ -41,8 +41,8 @@ a panic. They all take `Circle.has` as the meaning of "inside", and that's only 
   whatever other spoonfuls land, it stays where it fell and removes just those that end a tick in that
   same circle. No other move in a round removes any. Water throws every spark into the air, and loses
   none. The compiler checks that only the code which ends a press on the tongue spoons out yogurt.
-- **Only tested:** That this takes the spoon in hand, that a dollop is drawn at its real size, and
-  that water spreads the sparks over the whole tongue.
+- **Only tested:** That this takes the spoon in hand, that the spoon shows where it will land and what
+  it costs, that a dollop is drawn at its real size, and that water spreads the sparks everywhere.
 
 ### Every tongue can reach full chorus
 

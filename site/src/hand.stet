@@ -18,11 +18,11 @@ var position: Point = vec2(F64(tongue.middle), F64(tongue.root + tongue.tip) / 2
 
 pub live cursor: Cursor = if game.leader is some(leader) and not game.has_spoon {
   :bandleader(leader.hand)
-} else if not @is_in_sight or not game.is_under_way {
+} else if not game.is_under_way {
   :hidden
 } else if game.has_spoon {
   :spoon(@position)
-} else if @grip == :lifted {
+} else if @is_in_sight and @grip == :lifted {
   :hand(@position)
 } else {
   :hidden

@@ -31,7 +31,7 @@ test "the whole tongue is in view on any screen" {
   set_time_limit(120s)
   tab = open_game()
   for (width, height) in [
-    (320, 568), (390, 800), (844, 390), (820, 1100), (1024, 768), (1920, 1080),
+    (320, 568), (390, 800), (844, 390), (820, 1100), (1024, 768), (1093, 500), (1920, 1080),
   ] {
     tab.resize(width, height)
     box = tab.bounding_box(tongue)

@@ -40,6 +40,24 @@ test "the whole tongue is in view on any screen" {
   }
 }
 
+test "the tongue is in view in a window of any shape, on either side of each change of layout" {
+  set_time_limit(120s)
+  tab = open_game()
+  tab.click("Ghost pepper")
+  var misfits = List<(Int, Int)>()
+  for width in [320, 480, 720, 721, 991, 992, 1280, 2560] {
+    for height in [320, 480, 600, 768, 1440] {
+      tab.resize(width, height)
+      box = tab.bounding_box(tongue)
+      fits_across = box.x >= 0.0 and box.x + box.width <= F64(width)
+      fits_down = box.y >= 0.0 and box.y + box.height <= F64(height)
+      if not (fits_across and fits_down) { misfits.push((width, height)) }
+    }
+  }
+
+  expect misfits == []
+}
+
 test "on a phone, choosing a pepper brings the tongue back into view" {
   set_time_limit(120s)
   tab = open_game()

@@ -82,6 +82,14 @@ h2 {
   line-height: 1.35;
 }
 
+/* In a window that's shorter than the wings, they scroll past the tongue. */
+@media (width >= 62rem) {
+  .game .stage {
+    position: sticky;
+    inset-block: 0.75rem;
+  }
+}
+
 /* On a narrow screen, the wings' panels stack above and below the tongue. */
 @media (width < 62rem) {
   .game {

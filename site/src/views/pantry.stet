@@ -16,18 +16,19 @@ pub view Pantry() {
 
   <nav class="panel pantry" aria-label="Peppers">
     for pepper in Pepper.all {
+      best = game.best_times.best(pepper).map(ticks => time_text(pepper, ticks))
+
       <button
         class="plain"
         aria-label={pepper.title}
         aria-pressed={pepper == @chosen}
+        data-tip={best.map(time => "Your quickest full chorus: {time}")}
         on.click={if pepper != @chosen { choose(pepper) }}
       >
         <Chili pepper={pepper}/>
         <b>{pepper.title}</b>
         <small>"{tune_for(pepper).style} for {pepper.seats().size}"</small>
-        if game.best_times.best(pepper) is some(ticks) {
-          <span class="best" data-tip="Your quickest full chorus">{time_text(pepper, ticks)}</span>
-        }
+        if best is some(time) { <span class="best">{time}</span> }
       </button>
     }
   </nav>

@@ -78,8 +78,9 @@ pub fn Band.refresh(edit self, index: Int) {
 // Wherever the clock stands, a band wins within five beats if its alarms are crowded and have six
 // beats left, as fresh ones do. The game never calls this. It is here for its claim.
 pub fn after_five_beats(start: Band, crowds: [Int]) -> Band {
-  require crowds.size == start.alarms.size
-  require every i in 0..crowds.size {
+  // If these were only guarded, a caller's claim would hold for any band that they turned away.
+  proved require crowds.size == start.alarms.size
+  proved require every i in 0..crowds.size {
     start.alarms[i].energy >= 6 * ticks_per_beat and crowds[i] >= start.alarms[i].need
   }
 

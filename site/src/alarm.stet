@@ -62,11 +62,11 @@ pub fn Alarm.tick(edit self, crowd: Int, is_on_beat: Bool) {
   claim @vigor() >= before.vigor() - 1
   claim if @phase == :numb and before.phase != :numb { before.is_fading() and before.vigor() == 1 }
 
-  // Only time away from the crowd counts as rest, and a whole rest makes it as good as new.
+  // Only time away from the crowd counts as rest, and four beats of it make it as good as new.
   claim if before.phase == :numb {
     if crowd >= @need {
       self == before
-    } else if before.rested + 1 < rest_ticks {
+    } else if before.rested + 1 < 96 {
       @phase == :numb and @rested == before.rested + 1
     } else {
       @phase == :quiet and @is_fresh()

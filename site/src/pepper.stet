@@ -26,6 +26,10 @@ pub data Seat { player: Player, x: Int, y: Int, need: Need, stamina: Stamina }
 pub fn Seat.radius(self) -> Int { 40 + @need / 5 }
 
 pub fn Seat.ring(self) -> Circle {
+  // The layout is proved in whole numbers, and this is the same circle.
+  claim result.center.x == F64(@x) and result.center.y == F64(@y)
+  claim result.radius == F64(@radius())
+
   Circle { center: vec2(F64(@x), F64(@y)), radius: F64(@radius()) }
 }
 

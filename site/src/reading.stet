@@ -13,6 +13,7 @@ pub fn readings(round: Round) -> List<Reading> {
   claim every i, reading in result {
     reading.seat == round.seats[i]
       and reading.alarm == round.band.alarms[i]
+      and reading.crowd == round.flock.count_in(round.seats[i].ring())
       and reading.is_in_chorus == round.band.is_in_chorus()
   }
 

@@ -24,6 +24,7 @@ spec fn is_in_range(time: F64) -> Bool { 0.0 <= time <= 1e6 }
 // Once a note has set the offset, one that's sent up to 40 ms earlier or later than that one was
 // leaves it alone. So at 25 frames a second or more, the rhythm is the tune's and not the frames'.
 pub proof fn jitter_leaves_the_rhythm_alone(
+  earlier: F64?,
   first_time: F64,
   first_sent: F64,
   time: F64,
@@ -32,8 +33,9 @@ pub proof fn jitter_leaves_the_rhythm_alone(
   require is_in_range(first_time), is_in_range(first_sent), is_in_range(time), is_in_range(sent)
   require -0.04 <= (sent - time) - (first_sent - first_time) <= 0.04
 
-  spec offset = next_offset(none, first_time, first_sent)
-  claim next_offset(offset, time, sent) == offset
+  // It may be the very first note, or the first after a pause, a stall or a new bite.
+  spec offset = next_offset(earlier, first_time, first_sent)
+  claim if earlier != offset { next_offset(offset, time, sent) == offset }
 }
 
 test "the first note gets the usual delay, even if the clocks nearly agree" {

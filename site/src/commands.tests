@@ -37,6 +37,20 @@ test "there's no yogurt before the bite or during a pause" {
   expect text_of(tab, "#sparks") != "1,000 sparks"
 }
 
+test "W gulps water, but not during a pause" {
+  set_time_limit(120s)
+  tab = open_game()
+  bite(tab)
+  drag(tab, lower_flock, big_drum)
+  tab.set_frame_rate(4)
+  for key in ["p", "w", "p"] { tab.press(key) }
+  wait(1s)
+  expect text_of(tab, "#playing") == "1 of 3 playing"
+  tab.press("w")
+  wait(1s)
+  expect text_of(tab, "#playing") == "0 of 3 playing"
+}
+
 test "starting over ends a pause, and puts the spoon back" {
   set_time_limit(120s)
   tab = open_game()

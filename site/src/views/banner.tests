@@ -1,6 +1,8 @@
 import test_tabs { BrowserTab, becomes_true, css, wait }
 import vectors { vec2 }
-import ../playing { big_drum, bite, color_at, drag, lower_flock, open_game, spoon_onto, text_of }
+import ../playing {
+  big_drum, bite, color_at, drag, lower_flock, open_game, spoon_onto, text_of, tongue,
+}
 
 with test_tabs
 
@@ -9,13 +11,17 @@ fn is_hem_lit(tab: BrowserTab, x: F64) -> Bool {
   [190.0, 196.0, 202.0].all(y => color_at(tab, vec2(x, y)).r == 255)
 }
 
+fn crowd_every_ring(tab: BrowserTab) {
+  drag(tab, lower_flock, big_drum)
+  drag(tab, vec2(370.0, 480.0), vec2(215.0, 340.0))
+  drag(tab, vec2(490.0, 480.0), vec2(645.0, 340.0))
+}
+
 test "three drags win the first tongue, whose time is shown and kept" {
   set_time_limit(120s)
   tab = open_game()
   bite(tab)
-  drag(tab, lower_flock, big_drum)
-  drag(tab, vec2(370.0, 480.0), vec2(215.0, 340.0))
-  drag(tab, vec2(490.0, 480.0), vec2(645.0, 340.0))
+  crowd_every_ring(tab)
   wait(500ms)
   expect text_of(tab, ".advice") == "That's everyone! Hold it for one bar."
   expect not tab.is_visible(css(".banner"))
@@ -31,6 +37,31 @@ test "three drags win the first tongue, whose time is shown and kept" {
   expect text_of(tab, "#playing") == "0 of 4 playing" and not tab.is_visible(css(".banner"))
   tab.reload()
   expect text_of(tab, "button:has(.best)") == "Jalapeño Palm-wine for 3 7.2 s"
+}
+
+test "a win replaces only a slower time, and keeps what another tab saved meanwhile" {
+  set_time_limit(120s)
+  (earlier_ticks, best) = each((240, "6.0 s"), (400, "7.2 s"))
+  tab = open_game()
+  bite(tab)
+  tab.store(:local, "records", `{"best_ticks":{"ghost":1056,"jalapeno":` + "{earlier_ticks}" + `}}`)
+  crowd_every_ring(tab)
+  tab.set_frame_rate(4)
+  expect becomes_true(4s, () => tab.is_visible("Full chorus!"))
+  tab.reload()
+  expect text_of(tab, ".best") == "{best} | 20.0 s"
+}
+
+test "a round that's taken over from the bandleader sets no best time" {
+  set_time_limit(120s)
+  tab = open_game()
+  tab.click("Show me")
+  tab.click(tongue)
+  wait(1500ms)
+  crowd_every_ring(tab)
+  tab.set_frame_rate(4)
+  expect becomes_true(4s, () => tab.is_visible("Full chorus!"))
+  expect text_of(tab, ".best") == ""
 }
 
 test "the page says when yogurt has left too few sparks, and offers another try" {

@@ -6,11 +6,22 @@ whole band going for a bar. There are six peppers, each with its own cloth and t
 
     stet run --watch                         # serves the page
     stet test                                # needs Node 22.15 or later, and Chromium
-    stet test --scripts                      # listens to the page too, which needs Python 3.10
+    stet test --scripts                      # checks the built page too, which needs Python 3.10
     stet prove
     stet run --release slow/every_gulp.stet  # takes about three minutes
 
 It's written in Stet, whose pages are experimental. It has only been tried in Chromium.
+
+## Questions for the owner
+
+1. **Should the page warn when few sparks are to spare?** It says "Too much yogurt" only below what
+   the rings need, but a round gets very hard well before that. With 100 to spare, the bandleader won
+   none of 64 tries on the four hottest tongues. A person may do better.
+2. **Should the music run further behind the picture, to keep time on a slow device?** It's 50 ms
+   behind, so a frame that's later than that shifts the tune. At six frames a second or fewer, it
+   keeps shifting, and notes land on top of each other.
+3. **Should a band that has won still tire?** It plays on for good, even after water or yogurt has
+   emptied its rings.
 
 ## How to play
 
@@ -18,11 +29,12 @@ It's written in Stet, whose pages are experimental. It has only been tried in Ch
   steer with the arrows and hold Space.
 - A ring's tag shows the sparks that it has and needs, and then the beats that it has left. **Spiky
   rings are touchy,** so park a herd beside each, and sweep those in last.
-- A numb ring recovers after four beats without its crowd.
+- A numb ring recovers after four beats without its crowd, which needn't be in a row.
 - **Water** (W) flings every spark across the tongue. **Yogurt** (Y) on the middle of a ring refreshes
   it at once, and puts out every spark that it touches during the beat that it takes to soak in.
   So the price on the spoon is the least that it will cost.
-- **Show me** starts over, and has a bandleader play the tongue. That round sets no best time.
+- **Show me** starts over, and has a bandleader play the tongue. That round sets no best time, even if
+  you take it over.
 
 ## Its rules
 
@@ -41,6 +53,7 @@ a panic. They all take `Circle.has` as the meaning of "inside", and that's only 
   whatever other spoonfuls land, it stays where it fell and removes just those that end a tick in that
   same circle. No other move in a round removes any. Water throws every spark into the air, and loses
   none. The compiler checks that only the code which ends a press on the tongue spoons out yogurt.
+- A flung spark that clips a dollop's edge between two ticks isn't put out.
 - **Only tested:** That this takes the spoon in hand, that the spoon shows where it will land and what
   it costs, that a dollop is drawn at its real size, and that water spreads the sparks everywhere.
 
@@ -68,7 +81,8 @@ a panic. They all take `Circle.has` as the meaning of "inside", and that's only 
   rhythm was. Those two hold for clocks of up to eleven days.
 - **Only tested:** That each instrument plays its whole part, and that notes are heard at those
   times. test/rhythm.py times them to 3 ms, through uneven frames, a pause and a slow speaker.
-- Below 25 frames a second, a late frame can shift the whole tune, which then goes on from there.
+- Below 25 frames a second, the rhythm isn't guaranteed (see question 2).
+- A ring starts to spin on the beat, but if its part has a rest there, its first note comes later.
 
 ### Alarms visibly fade before going numb, and loudness follows strength
 
@@ -81,13 +95,15 @@ a panic. They all take `Circle.has` as the meaning of "inside", and that's only 
 
 ### A numb alarm needs a rest
 
-- **Proved:** It starts no note, and only time without its crowd counts as rest. Yogurt refreshes just
-  the alarms whose middles it covers, and nothing but time and yogurt changes an alarm.
+- **Proved:** It starts no note. A rest takes four beats, and only time without its crowd counts.
+  Yogurt refreshes just the alarms whose middles it covers, and nothing but time and yogurt changes an
+  alarm.
 - **Only tested:** What the page says about it.
 
 Page tests also cover the mouse, touch and keys, pausing, best times and the layout. They can't hear,
 so the scripts in test/ run the built page in Chromium, and render its sound on a clock of their own.
-Nothing tests a real audio device.
+Nothing tests a real audio device. test/wiped_canvas.py checks that the picture comes back after the
+browser resets its graphics.
 
 ## Choices where the brief was silent
 

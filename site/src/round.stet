@@ -209,6 +209,19 @@ pub fn Round.spoon_yogurt(edit self, center: Point) {
   @dollops.push(Dollop { circle })
   @quench([circle])
   for i, seat in @seats {
+    // The prover can do without these, but only by a long search.
+    invariant every j, alarm in @band.alarms {
+      (alarm.phase == :ringing) == ((old @band).alarms[j].phase == :ringing)
+    }
+
+    invariant every j, alarm in @band.alarms {
+      if j < i and circle.has(@seats[j].ring().center) {
+        alarm.is_fresh()
+      } else {
+        alarm == (old @band).alarms[j]
+      }
+    }
+
     if circle.has(seat.ring().center) { @band.refresh(i) }
   }
 }

@@ -12,17 +12,6 @@ whole band going for a bar. There are six peppers, each with its own cloth and t
 
 It's written in Stet, whose pages are experimental. It has only been tried in Chromium.
 
-## Questions for the owner
-
-1. **Should the page warn when few sparks are to spare?** It says "Too much yogurt" only below what
-   the rings need, but a round gets very hard well before that. With 100 to spare, the bandleader won
-   none of 64 tries on the four hottest tongues. A person may do better.
-2. **Should the music run further behind the picture, to keep time on a slow device?** It's 50 ms
-   behind, so a frame that's later than that shifts the tune. At six frames a second or fewer, it
-   keeps shifting, and notes land on top of each other.
-3. **Should a band that has won still tire?** It plays on for good, even after water or yogurt has
-   emptied its rings.
-
 ## How to play
 
 - **Drag** to carry sparks along in a ripple. A quick slash cuts through them instead. On a keyboard,
@@ -81,8 +70,9 @@ a panic. They all take `Circle.has` as the meaning of "inside", and that's only 
   rhythm was. Those two hold for clocks of up to eleven days.
 - **Only tested:** That each instrument plays its whole part, and that notes are heard at those
   times. test/rhythm.py times them to 3 ms, through uneven frames, a pause and a slow speaker.
-- Below 25 frames a second, the rhythm isn't guaranteed (see question 2).
-- A ring starts to spin on the beat, but if its part has a rest there, its first note comes later.
+- The music is 50 ms behind the picture, and its rhythm isn't promised below 25 frames a second.
+- An alarm has joined when it starts to spin. A rest in its part belongs to the tune, so its first
+  note may come later.
 
 ### Alarms visibly fade before going numb, and loudness follows strength
 
@@ -100,6 +90,16 @@ a panic. They all take `Circle.has` as the meaning of "inside", and that's only 
   alarm.
 - **Only tested:** What the page says about it.
 
+### The page warns when sparks run short
+
+The spare is the sparks on the tongue less those that the rings need, and is never shown below 0.
+With fewer than 200 to spare, a warning takes the place of the pepper's opening advice, and the advice
+for a numb ring stops recommending yogurt. All other advice comes before the warning. Until the round
+is won, the advice for a spoon in hand ends with the spare.
+
+200 is a rule of thumb, and no promise that a round with more can be won. The warning only tells: it
+never ends a round or refuses a move.
+
 Page tests also cover the mouse, touch and keys, pausing, best times and the layout. They can't hear,
 so the scripts in test/ run the built page in Chromium, and render its sound on a clock of their own.
 Nothing tests a real audio device. test/wiped_canvas.py checks that the picture comes back after the
@@ -108,7 +108,7 @@ browser resets its graphics.
 ## Choices where the brief was silent
 
 - A full chorus is every alarm ringing together for one bar. After that the round is won, and the
-  band plays on without tiring.
+  band plays on without tiring, even if water or yogurt empties its rings.
 - Yogurt can leave too few sparks to win. The page then says so, and offers another try.
 - Starting over, or choosing another pepper, clears the tongue before the next bite.
 

@@ -82,6 +82,12 @@ h2 {
   line-height: 1.35;
 }
 
+.advice.running-short {
+  color: white;
+  background: var(--chili);
+  font-weight: 700;
+}
+
 /* In a window that's shorter than the wings, they scroll past the tongue. */
 @media (width >= 62rem) {
   .game .stage {

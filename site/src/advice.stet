@@ -1,7 +1,12 @@
 // The one thing that it would most help the player to hear now.
 import ./pepper { Pepper }
-import ./reading { Reading }
+import ./reading { readings }
 import ./round { Round }
+
+// This is a rule of thumb. A round with more to spare may still be too hard to win.
+const comfortable_spare = 200
+
+pub data Advice { text: Text, is_warning: Bool = false }
 
 table opening(pepper: Pepper) -> Str {
   :jalapeno      => "Press on the sparks, and drag a herd into each ring. Its tag says how many it needs."
@@ -12,7 +17,49 @@ table opening(pepper: Pepper) -> Str {
   :ghost         => "The whole band! Park a herd by all four spiky rings, and then run one quick lap."
 }
 
-pub fn advice(round: Round, readings: [Reading]) -> Text {
+// `has_leader` is true while the bandleader is playing.
+pub fn advice(round: Round, has_spoon: Bool = false, has_leader: Bool = false) -> Advice {
+  // It warns just when the rings can still be filled, but barely, and there's nothing else to say.
+  spec is_barely_enough = 0 <= round.spark_count() - round.seats.sum(seat => seat.need) < 200
+  spec is_overwhelmed = any i, alarm in round.band.alarms {
+    alarm.phase == :numb and round.crowds()[i] >= alarm.need
+  }
+
+  spec has_other_news = has_spoon or has_leader or round.band.together > 0 or is_overwhelmed
+  claim result.is_warning == (is_barely_enough and not has_other_news)
+
+  // Nobody is warned who has lost nothing to yogurt, or whose round is already won or lost.
+  claim if result.is_warning {
+    round.quenched > 0 and not round.band.is_in_chorus() and not round.is_too_cool()
+  }
+
+  if news(round, has_spoon, has_leader) is some(text) { return Advice { text } }
+  if is_running_short(round) {
+    return Advice { text: warning(spare(round)), is_warning: true }
+  }
+
+  Advice { text: opening(round.pepper) }
+}
+
+fn spare(round: Round) -> Int { max(round.spark_count() - round.sparks_needed(), 0) }
+
+fn is_running_short(round: Round) -> Bool { spare(round) < comfortable_spare }
+
+fn warning(count: Int) -> Text {
+  sparks: Text = if count == 0 { "No sparks" } else { "Only {count.with_noun("spark", "sparks")}" }
+  "{sparks} to spare, so a full chorus will be hard. Gather the strays, or start over."
+}
+
+// What there is to say about this very moment, if anything.
+fn news(round: Round, has_spoon: Bool, has_leader: Bool) -> Text? {
+  if has_spoon {
+    return "Drop the yogurt on the middle of a ring to refresh it. Every spark that it touches is lost."
+  }
+
+  if has_leader {
+    return "The bandleader is showing you how. Press on the tongue to take over."
+  }
+
   if not round.is_bitten {
     return "Bite the chili, herd its sparks into the rings, and get the whole band playing."
   }
@@ -27,9 +74,9 @@ pub fn advice(round: Round, readings: [Reading]) -> Text {
 
   if round.band.together > 0 { return "That's everyone! Hold it for one bar." }
 
-  if readings.first_where(reading => reading.status() == :numb) is some(numb) {
+  if readings(round).first_where(reading => reading.status() == :numb) is some(numb) {
     return "{numb.seat.player.title}: numb! Drag the sparks out for a rest, or spoon on yogurt."
   }
 
-  opening(round.pepper)
+  none
 }

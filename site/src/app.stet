@@ -37,13 +37,7 @@ view Page() {
 }
 
 view Advice() {
-  <p class="panel advice" role="status">
-    if game.has_spoon {
-      "Drop the yogurt on the middle of a ring to refresh it. Every spark that it touches is lost."
-    } else if game.leader is not none {
-      "The bandleader is showing you how. Press on the tongue to take over."
-    } else {
-      {advice(game.round, game.readings)}
-    }
-  </p>
+  live given = advice(game.round, has_spoon: game.has_spoon, has_leader: game.leader is not none)
+
+  <p class="panel advice" class.running-short={@given.is_warning} role="status">{@given.text}</p>
 }

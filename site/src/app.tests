@@ -1,5 +1,6 @@
-import test_tabs { css, wait }
-import ./playing { big_drum, bite, drag, lower_flock, open_game, text_of, tongue }
+import test_tabs { BrowserTab, css, wait }
+import vectors { vec2 }
+import ./playing { big_drum, bite, drag, lower_flock, open_game, spoon_onto, text_of, tongue }
 
 with test_tabs
 
@@ -25,6 +26,27 @@ test "another pepper gets a clean tongue, but a click on the same one changes no
   expect text_of(tab, ".roster p") == "0 of 8 playing | 0 sparks | 590 needed"
   bite(tab)
   expect text_of(tab, "#sparks") == "1,000 sparks"
+}
+
+fn spoon_twice_onto_the_ghost_flock(tab: BrowserTab) {
+  for x in [430.0, 520.0] { spoon_onto(tab, vec2(x, 680.0)) }
+  wait(600ms)
+}
+
+test "two spoonfuls bring a warning that agrees with the count of sparks, until you start over" {
+  set_time_limit(120s)
+  tab = open_game()
+  tab.click("Ghost pepper")
+  bite(tab)
+  spoon_twice_onto_the_ghost_flock(tab)
+  left = text_of(tab, "#sparks b").to_int() else panic("fewer than 1,000 has no comma")
+  expect 650 < left < 750
+  expect text_of(tab, ".running-short").starts_with("Only {left - 590} sparks to spare, so")
+
+  tab.click("Start over")
+  bite(tab)
+  expect text_of(tab, ".advice").starts_with("The whole band!")
+  expect not tab.is_visible(css(".running-short"))
 }
 
 test "the whole tongue is in view on any screen" {

@@ -6,7 +6,7 @@ fn idle(edit round: Round, beats: Int) {
   for _ in 0..beats * 24 { round.tick(none) }
 }
 
-fn bitten(pepper: Pepper) -> Round {
+pub fn bitten(pepper: Pepper) -> Round {
   var round = Round(pepper)
   round.bite()
   idle(edit round, 3)
@@ -17,6 +17,19 @@ fn bitten(pepper: Pepper) -> Round {
 fn drag(edit round: Round, from: Point, to: Point, ticks: Int = 30) {
   for tick in 0..ticks + 8 { round.tick(from.mix(to, min(F64(tick) / F64(ticks), 1.0))) }
   round.tick(none)
+}
+
+// Puts out one spark at a time, as the tiniest of spoons would. Those in the rings go last.
+pub fn thinned(take round: Round, left: Int) -> Round {
+  while round.spark_count() > left {
+    sparks = round.flock.sparks
+    stray = sparks.first_where(spark => not round.seats.any(seat => seat.ring().has(spark.position)))
+    center = (stray else sparks[0]).position
+    round.quench([Circle { center, radius: 0.0 }])
+  }
+
+  expect round.spark_count() == left
+  round
 }
 
 test "a second bite adds no sparks" {
@@ -58,7 +71,7 @@ test "a herd that's parked just outside a ring waits there" {
 }
 
 // The touchy whistle has been crowded until it went numb.
-fn overwhelmed() -> Round {
+pub fn overwhelmed() -> Round {
   var round = bitten(:cayenne)
   drag(edit round, vec2(455.0, 420.0), vec2(560.0, 810.0))
   idle(edit round, 20)
@@ -169,7 +182,7 @@ test "too much yogurt leaves too few sparks for a chorus" {
 }
 
 // The whole band has been ringing for this many ticks.
-fn in_the_last_bar(pepper: Pepper, ticks: Int) -> Round {
+pub fn in_the_last_bar(pepper: Pepper, ticks: Int) -> Round {
   var round = Round(pepper)
   round.bite()
   var leader = Bandleader(round)

@@ -53,7 +53,10 @@ fn warning(count: Int) -> Text {
 // What there is to say about this very moment, if anything.
 fn news(round: Round, has_spoon: Bool, has_leader: Bool) -> Text? {
   if has_spoon {
-    return "Drop the yogurt on the middle of a ring to refresh it. Every spark that it touches is lost."
+    how =
+      "Drop the yogurt on the middle of a ring to refresh it. Every spark that it touches is lost."
+    if round.band.is_in_chorus() { return how }
+    return "{how} Sparks to spare: {spare(round)}."
   }
 
   if has_leader {
@@ -75,7 +78,8 @@ fn news(round: Round, has_spoon: Bool, has_leader: Bool) -> Text? {
   if round.band.together > 0 { return "That's everyone! Hold it for one bar." }
 
   if readings(round).first_where(reading => reading.status() == :numb) is some(numb) {
-    return "{numb.seat.player.title}: numb! Drag the sparks out for a rest, or spoon on yogurt."
+    other_way = if is_running_short(round) { "" } else { ", or spoon on yogurt" }
+    return "{numb.seat.player.title}: numb! Drag the sparks out for a rest{other_way}."
   }
 
   none

@@ -1,3 +1,4 @@
+import ./bandleader { Bandleader }
 import ./round { bitten, in_the_last_bar, overwhelmed, thinned }
 
 test "the opening advice gives way to a warning, from 199 sparks to spare down to none" {
@@ -27,4 +28,38 @@ test "all other advice comes before the warning" {
   ] {
     expect given.text.starts_with(start) and not given.is_warning
   }
+}
+
+test "a round that's warned goes on, and the warning goes once every ring is filled" {
+  var round = thinned(bitten(:jalapeno), 460)
+  var leader = Bandleader(round), heard = List<Text>()
+  for _ in 0..100 * 24 {
+    round.tick(leader.play(round))
+    text = advice(round).text
+    if heard.last() != text { heard.push(text) }
+  }
+
+  expect heard == [
+    "Only 150 sparks to spare, so a full chorus will be hard. Gather the strays, or start over.",
+    "That's everyone! Hold it for one bar.",
+    "Full chorus! The band plays on for as long as you like.",
+  ]
+}
+
+test "the advice for a numb ring recommends yogurt only with 200 sparks to spare" {
+  round = overwhelmed()
+  expect advice(thinned(round, 580)).text
+    == "Tin whistle: numb! Drag the sparks out for a rest, or spoon on yogurt."
+  expect advice(thinned(round, 579)).text == "Tin whistle: numb! Drag the sparks out for a rest."
+}
+
+test "the spoon's advice ends with the spare, which is never below 0, until the round is won" {
+  round = bitten(:ghost)
+  for (left, shown) in [(1000, 410), (809, 219), (591, 1), (590, 0), (400, 0)] {
+    given = advice(thinned(round, left), has_spoon: true)
+    expect given.text.ends_with("touches is lost. Sparks to spare: {shown}.")
+  }
+
+  expect advice(in_the_last_bar(:jalapeno, 95), has_spoon: true).text.ends_with("to spare: 690.")
+  expect advice(in_the_last_bar(:jalapeno, 96), has_spoon: true).text.ends_with("touches is lost.")
 }

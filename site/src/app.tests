@@ -38,6 +38,10 @@ test "two spoonfuls bring a warning that agrees with the count of sparks, until 
   tab = open_game()
   tab.click("Ghost pepper")
   bite(tab)
+  tab.click("Yogurt")
+  expect text_of(tab, ".advice").ends_with(" Sparks to spare: 410.")
+  tab.click("Yogurt")
+
   spoon_twice_onto_the_ghost_flock(tab)
   left = text_of(tab, "#sparks b").to_int() else panic("fewer than 1,000 has no comma")
   expect 650 < left < 750
@@ -47,6 +51,23 @@ test "two spoonfuls bring a warning that agrees with the count of sparks, until 
   bite(tab)
   expect text_of(tab, ".advice").starts_with("The whole band!")
   expect not tab.is_visible(css(".running-short"))
+}
+
+test "the longest advice and the warning fit their panel, which leaves the tongue uncovered" {
+  set_time_limit(120s)
+  (width, height) = each((320, 568), (568, 320), (1280, 800))
+  tab = open_game()
+  tab.resize(width, height)
+  tab.click("Ghost pepper")
+  bite(tab)
+  usual_height = tab.bounding_box(css(".advice")).height
+  tab.press("y")
+  expect tab.bounding_box(css(".advice", showing: "Sparks to spare")).height == usual_height
+  tab.press("y")
+
+  spoon_twice_onto_the_ghost_flock(tab)
+  warning = tab.bounding_box(css(".running-short"))
+  expect warning.height == usual_height and not warning.overlaps(tab.bounding_box(tongue))
 }
 
 test "the whole tongue is in view on any screen" {

@@ -23,7 +23,8 @@ fn drag(edit round: Round, from: Point, to: Point, ticks: Int = 30) {
 pub fn thinned(take round: Round, left: Int) -> Round {
   while round.spark_count() > left {
     sparks = round.flock.sparks
-    stray = sparks.first_where(spark => not round.seats.any(seat => seat.ring().has(spark.position)))
+    stray =
+      sparks.first_where(spark => not round.seats.any(seat => seat.ring().has(spark.position)))
     center = (stray else sparks[0]).position
     round.quench([Circle { center, radius: 0.0 }])
   }

@@ -39,6 +39,26 @@ test "three drags win the first tongue, whose time is shown and kept" {
   expect text_of(tab, "button:has(.best)") == "Jalapeño Palm-wine for 3 7.2 s"
 }
 
+test "a round that's running short can still be won, and sets a best time" {
+  set_time_limit(120s)
+  tab = open_game()
+  bite(tab)
+  crowd_every_ring(tab)
+
+  // Before the last ring can join, this puts out the rest of the flock and some of each herd.
+  for x in [335.0, 430.0, 525.0] {
+    for y in [410.0, 485.0, 560.0, 635.0] { spoon_onto(tab, vec2(x, y)) }
+  }
+
+  for rim in [vec2(430.0, 730.0), vec2(290.0, 290.0), vec2(570.0, 290.0)] { spoon_onto(tab, rim) }
+  wait(200ms)
+  expect text_of(tab, ".running-short").starts_with("Only ")
+  wait(300ms)
+  expect text_of(tab, ".advice") == "That's everyone! Hold it for one bar."
+  expect becomes_true(3s, () => tab.is_visible("Full chorus!"))
+  expect text_of(tab, ".best") == "7.2 s" and not tab.is_visible(css(".running-short"))
+}
+
 test "a win replaces only a slower time, and keeps what another tab saved meanwhile" {
   set_time_limit(120s)
   (earlier_ticks, best) = each((240, "6.0 s"), (400, "7.2 s"))

@@ -1,0 +1,80 @@
+// Whatever a player presses, a round that runs on afterward can be played by keyboard.
+import test_tabs { BrowserTab, css, role }
+import ./commands
+import ./playing { open_game, text_of, tongue }
+
+with test_tabs
+
+type Way = click | tap | enter | space
+
+fn work(tab: BrowserTab, button: Str, way: Way) {
+  match way {
+    :click => tab.click(button)
+    :tap => tab.tap(button)
+    :enter | :space => {
+      tab.focus(button)
+      tab.key_down(way.name)
+      tab.key_repeat(way.name)
+      tab.key_up(way.name)
+    }
+  }
+}
+
+// The spoon is in hand and over every spark, so a stray press on the tongue would cost them all.
+fn start_with_the_spoon(tab: BrowserTab, is_paused: Bool = false) {
+  tab.press("r")
+  tab.press_in("Take a bite", "enter")
+  tab.press("y")
+  if is_paused { tab.press("p") }
+}
+
+fn is_running(tab: BrowserTab) -> Bool { tab.count(css(".water:enabled")) == 1 }
+
+fn is_ready_to_play(tab: BrowserTab) -> Bool {
+  tab.is_focused(tongue) and text_of(tab, "#sparks") == "1,000 sparks"
+}
+
+fn buttons_by_tab(tab: BrowserTab) -> List<Text> {
+  var names: List<Text> = ["Jalapeño"]
+  tab.focus(names[0])
+  while names.size < tab.count(css("button:enabled")) {
+    tab.press("tab")
+    if tab.is_focused(tongue) { tab.press("tab") }
+    name = tab.name_of(css("button:focus"))
+    expect not names.has(name)
+    names.push(name)
+  }
+
+  names
+}
+
+test "Tab reaches every button, and each that leaves a round running gives the tongue the keys" {
+  set_time_limit(300s)
+  (way, is_paused) = (each(Way.all), each(false, true))
+  tab = open_game()
+  start_with_the_spoon(tab, is_paused: is_paused)
+  var culprits = List<Text>()
+  for button in buttons_by_tab(tab) {
+    start_with_the_spoon(tab, is_paused: is_paused)
+    work(tab, button, way)
+    if tab.is_visible(role(:dialog)) { work(tab, "Got it", way) }
+    if is_running(tab) and not is_ready_to_play(tab) { culprits.push(button) }
+  }
+
+  expect culprits == []
+}
+
+test "each shortcut that leaves a round running gives the tongue the keys" {
+  set_time_limit(120s)
+  is_paused = each(false, true)
+  tab = open_game()
+  var culprits = List<Text>()
+  for command in commands.all {
+    start_with_the_spoon(tab, is_paused: is_paused)
+    tab.press_in("Start over", command.keys)
+    if tab.is_visible(role(:dialog)) { tab.press("escape") }
+    if is_running(tab) and not is_ready_to_play(tab) { culprits.push(command.label) }
+  }
+
+  expect culprits == []
+}

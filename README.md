@@ -100,6 +100,15 @@ is won, the advice for a spoon in hand ends with the spare.
 200 is a rule of thumb, and no promise that a round with more can be won. The warning only tells: it
 never ends a round or refuses a move.
 
+### A running round gets the keys back
+
+After any click, button or shortcut that leaves the round running, and after the help closes on one,
+the arrows and Space work on the tongue. If a key did it, the tongue also scrolls into view.
+
+- **Only tested:** All of that, for every button by mouse, finger, Enter and Space. The same tests
+  see that the press which works a button doesn't press on the tongue, and that Tab reaches every
+  button.
+
 Page tests also cover the mouse, touch and keys, pausing, best times and the layout. They can't hear,
 so the scripts in test/ run the built page in Chromium, and render its sound on a clock of their own.
 Nothing tests a real audio device. test/wiped_canvas.py checks that the picture comes back after the

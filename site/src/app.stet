@@ -17,7 +17,7 @@ with Speaker = BrowserSpeaker {}
 claim never uses Round.spoon_yogurt except [hand.finish_press]
 
 view Page() {
-  <main class="game light" on.keydown={commands.hear(event)}>
+  <main class="game light" on.keydown={commands.hear(event)} on.mount={hand.listen_for_clicks()}>
     <div class="wing">
       <h1 class="panel">
         <small>"The "</small><span>"Chili "</span><span>"Alarm "</span><span>"Band"</span>
@@ -31,9 +31,14 @@ view Page() {
       <Remedies/>
       <Roster/>
     </div>
-    if game.is_help_open { <Help on.close={game.show_help(false)}/> }
+    if game.is_help_open { <Help on.close={close_help()}/> }
     <tooltips.Tooltips/>
   </main>
+}
+
+fn close_help() {
+  game.show_help(false)
+  hand.give_keys_to_tongue()
 }
 
 view Advice() {

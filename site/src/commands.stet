@@ -29,4 +29,6 @@ pub fn hear(event: KeyEvent) {
     :mute => playback.toggle_mute()
     :help => game.show_help(true)
   }
+
+  hand.give_keys_to_tongue()
 }

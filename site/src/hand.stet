@@ -1,4 +1,5 @@
 // Where the player's hand is, and whether it's pressing on the cloth.
+import browser
 import vectors { vec2 }
 import ./game
 import ./paint/easel { Cursor }
@@ -77,6 +78,21 @@ pub fn leave() { @is_in_sight = false }
 pub fn toggle_spoon() {
   release()
   game.toggle_spoon()
+}
+
+// A round doesn't wait for the player to find the tongue again after using a button.
+pub action give_keys_to_tongue(may_scroll: Bool = true) {
+  restart if running
+
+  // Nothing behind the help can take the focus until it has gone.
+  await next_draw()
+  if game.is_under_way { document.element("canvas#tongue").focus(prevent_scroll: not may_scroll) }
+}
+
+// This hears every button, and a click's `detail` is 0 if a key made it. The tongue mustn't scroll
+// under a finger or a mouse, whose second click would then press on it.
+pub fn listen_for_clicks() {
+  document.on_click(click => give_keys_to_tongue(may_scroll: click.detail == 0))
 }
 
 pub fn key_down(event: KeyEvent) {

@@ -1,5 +1,5 @@
 // Whatever a player presses, a round that runs on afterward can be played by keyboard.
-import test_tabs { BrowserTab, css, role }
+import test_tabs { BrowserTab, css, role, wait }
 import ./commands
 import ./playing { open_game, text_of, tongue }
 
@@ -77,4 +77,35 @@ test "each shortcut that leaves a round running gives the tongue the keys" {
   }
 
   expect culprits == []
+}
+
+test "Pause keeps the keys, so that the same one resumes" {
+  set_time_limit(120s)
+  tab = open_game()
+  start_with_the_spoon(tab)
+  work(tab, "Pause", :space)
+  expect tab.is_focused("Resume")
+}
+
+test "the Space that works Show me doesn't take over from the bandleader, but the next one does" {
+  set_time_limit(120s)
+  tab = open_game()
+  work(tab, "Show me", :space)
+  expect text_of(tab, ".advice").starts_with("The bandleader")
+  tab.press("space")
+  expect text_of(tab, ".advice").starts_with("Press on the sparks")
+}
+
+test "the tongue scrolls into view for a keyboard, but not under a finger or a mouse" {
+  set_time_limit(120s)
+  way = each(Way.all)
+  tab = open_game()
+  tab.resize(320, 568)
+  start_with_the_spoon(tab)
+  tab.scroll_by("Water", 0.0, 200.0)
+  wait(500ms)
+  top = tab.bounding_box(tongue).y.round()
+  expect top < -100.0
+  work(tab, "Water", way)
+  expect tab.bounding_box(tongue).y.round() == if way is :click | :tap { top } else { 0.0 }
 }

@@ -86,7 +86,9 @@ pub action give_keys_to_tongue(may_scroll: Bool = true) {
 
   // Nothing behind the help can take the focus until it has gone.
   await next_draw()
-  if game.is_under_way { document.element("canvas#tongue").focus(prevent_scroll: not may_scroll) }
+  if game.is_under_way {
+    document.element("canvas#tongue").focus(prevent_scroll: not may_scroll)
+  }
 }
 
 // This hears every button, and a click's `detail` is 0 if a key made it. The tongue mustn't scroll

@@ -139,6 +139,16 @@ test "Space on the Yogurt button takes the spoon, and only the next Space emptie
   for side in [-49.0, 49.0] { expect color_at(tab, middle + vec2(side, 0.0)).g == 244 }
 }
 
+test "a double click on Carry on spills no yogurt" {
+  set_time_limit(120s)
+  tab = open_game()
+  tab.click("Cayenne")
+  bite(tab)
+  for key in ["y", "p"] { tab.press(key) }
+  tab.double_click("Carry on")
+  expect text_of(tab, "#sparks") == "1,000 sparks" and tab.is_enabled("Yogurt")
+}
+
 test "a second finger doesn't hide the spoon that the first is aiming" {
   set_time_limit(120s)
   tab = open_game()

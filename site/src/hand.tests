@@ -1,7 +1,7 @@
 import test_tabs { BrowserTab, css, wait }
 import ./playing {
-  big_drum, bite, color_at, drag, glide, lower_flock, on_screen, open_game, shows_herd, text_of,
-  tongue,
+  big_drum, bite, color_at, drag, glide, lower_flock, on_screen, open_game, point_at, shows_herd,
+  text_of, tongue,
 }
 
 with test_tabs
@@ -147,6 +147,26 @@ test "a double click on Carry on spills no yogurt" {
   for key in ["y", "p"] { tab.press(key) }
   tab.double_click("Carry on")
   expect text_of(tab, "#sparks") == "1,000 sparks" and tab.is_enabled("Yogurt")
+}
+
+test "a press empties the spoon right up to the tongue's hem, and nowhere else in the picture" {
+  set_time_limit(300s)
+  tab = open_game()
+  tab.click("Take a bite")
+  var wrong = List<(F64, F64)>()
+  for y in [20.0, 100.0, 165.0, 185.0, 625.0, 870.0, 970.0, 990.0] {
+    for x in [60.0, 82.0, 185.0, 430.0, 675.0, 778.0, 800.0] {
+      if tab.attribute("Yogurt", "aria-pressed") == "false" { tab.press("y") }
+      point_at(tab, vec2(x, y))
+      tab.pointer_down()
+      tab.pointer_up()
+      has_fallen = tab.attribute("Yogurt", "aria-pressed") == "false"
+      is_on_tongue = y > 175.0 and vec2(x - 430.0, max(y - 625.0, 0.0)).length() < 355.0
+      if has_fallen != is_on_tongue { wrong.push((x, y)) }
+    }
+  }
+
+  expect wrong == []
 }
 
 test "a second finger doesn't hide the spoon that the first is aiming" {

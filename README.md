@@ -43,8 +43,9 @@ a panic. They all take `Circle.has` as the meaning of "inside", and that's only 
   same circle. No other move in a round removes any. Water throws every spark into the air, and loses
   none. The compiler checks that only the code which ends a press on the tongue spoons out yogurt.
 - A flung spark that clips a dollop's edge between two ticks isn't put out.
-- **Only tested:** That this takes the spoon in hand, that the spoon shows where it will land and what
-  it costs, that a dollop is drawn at its real size, and that water spreads the sparks everywhere.
+- **Only tested:** That this takes the spoon in hand and a press that starts on the tongue or its hem,
+  that the spoon shows where it will land and what it costs, that a dollop is drawn at its real size,
+  and that water spreads the sparks everywhere.
 
 ### Every tongue can reach full chorus
 

@@ -50,6 +50,9 @@ fn point_of(event: PointerEvent) -> Point {
 pub fn press(event: PointerEvent) {
   if not game.is_under_way or event.button != 0 or @grip is :pointer(_) { return }
 
+  // The canvas has the lips on it too, and a press there mustn't cost any sparks.
+  if game.has_spoon and not tongue.has(point_of(event)) { return }
+
   release()
   @grip = :pointer(event.id)
   move_to(point_of(event))

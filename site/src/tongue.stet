@@ -1,7 +1,7 @@
 // The shape of the tongue: straight sides from the teeth down, and then a round tip.
 import random { Rng }
 import vectors { vec2 }
-import ./plane { Point, at_most }
+import ./plane { Point, at_most, distance }
 
 // The whole picture, with the lips.
 pub const picture_width = 860.0
@@ -15,6 +15,9 @@ pub const root = 190
 pub const curve_start = 625
 pub const tip = curve_start + half_width
 
+// The hem lies outside the edge, where no spark goes.
+pub const hem_width = 18
+
 // Whether a whole circle lies on the tongue. This uses whole numbers, so that it can be proved.
 pub fn holds(x: Int, y: Int, radius: Int) -> Bool {
   (across, down, room) = (x - middle, max(y - curve_start, 0), half_width - radius)
@@ -27,6 +30,9 @@ pub fn nearest(point: Point, margin: F64 = 0.0) -> Point {
   spine = vec2(F64(middle), min(y, F64(curve_start)))
   spine + at_most(vec2(point.x, y) - spine, F64(half_width) - margin)
 }
+
+// Whether a point is on the tongue or its hem.
+pub fn has(point: Point) -> Bool { distance(point, nearest(point)) <= F64(hem_width) }
 
 pub fn anywhere(edit rng: Rng) -> Point {
   loop {

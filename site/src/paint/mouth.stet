@@ -2,12 +2,11 @@
 import browser
 import math { pi }
 import ../pepper { Pepper }
-import ../tongue { curve_start, half_width, middle, picture_width }
+import ../tongue { curve_start, half_width, hem_width, middle, picture_width }
 import ./dye { cream, hibiscus, indigo, marigold, midnight, plum, sky }
 import ./drawing { Pen, fill, stipple, stroke }
 import ./wax_print
 
-const hem_width = 18
 const below_teeth = 178
 
 // The corners of the mouth are this far in from the picture's sides, and this far down.

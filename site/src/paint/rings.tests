@@ -63,3 +63,18 @@ test "a long-lasting drum, bell or whistle turns from marigold to ash over its l
   wait(1500ms)
   expect shows(tab, ring, rim, full_marigold) and shows(tab, ring, motif, full_marigold)
 }
+
+test "on a phone, there's cloth between the tags of the ghost pepper's top two rings" {
+  set_time_limit(120s)
+  (width, height) = each((390, 800), (320, 568))
+  tab = open_game()
+  tab.resize(width, height)
+  tab.click("Ghost pepper")
+  bite(tab)
+
+  // Cloth is bluer than a tag's patch, and than its letters.
+  for x in [415.0, 430.0, 445.0] {
+    color = color_at(tab, vec2(x, 345.0))
+    expect color.b - color.r > 45
+  }
+}

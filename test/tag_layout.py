@@ -1,0 +1,79 @@
+#!/usr/bin/env python3
+"""Checks where the rings' tags are drawn and what they say, which a page test can't read."""
+import itertools
+import unittest
+
+from chromium import run_in_page
+
+# The tongue's widths in windows of 320 by 568, 390 by 800 and 1280 by 800. Any smaller or larger
+# tongue is the first or the last of these, to scale.
+WIDTHS = [304, 374, 667]
+
+# As shares of the tongue's width: a patch's outline, and the least cloth between two outlines.
+OUTLINE = 2.5 / 860
+CLOTH = 10 / 860
+
+
+def gap(a, b):
+    """A box is its left, top, right and bottom."""
+    return max(b[0] - a[2], a[0] - b[2], b[1] - a[3], a[1] - b[3])
+
+
+def margin(inner, outer):
+    return min(inner[0] - outer[0], inner[1] - outer[1], outer[2] - inner[2], outer[3] - inner[3])
+
+
+def words(tag):
+    return " · ".join(line["text"] for line in tag["lines"])
+
+
+class Tags(unittest.TestCase):
+    @classmethod
+    def setUpClass(cls):
+        cls.rounds = {width: run_in_page("tags.js", width) for width in WIDTHS}
+        cls.frames = [
+            (width, pepper, tags)
+            for width, rounds in cls.rounds.items()
+            for pepper, frames in rounds.items()
+            for tags in frames
+        ]
+
+    def test_there_is_cloth_between_any_two_tags(self):
+        crowded = {
+            (width, pepper)
+            for width, pepper, tags in self.frames
+            for a, b in itertools.combinations(tags, 2)
+            if gap(a["box"], b["box"]) < (2 * OUTLINE + CLOTH) * width
+        }
+        self.assertEqual(crowded, set())
+
+    def test_no_tag_runs_off_the_picture(self):
+        cut_off = {
+            (width, pepper, words(tag))
+            for width, pepper, tags in self.frames
+            for tag in tags
+            if margin(tag["box"], [0, 0, width, width / 0.86]) < OUTLINE * width
+        }
+        self.assertEqual(cut_off, set())
+
+    def test_the_letters_are_readable_and_on_their_patch(self):
+        for _, _, tags in self.frames:
+            for tag in tags:
+                for line in tag["lines"]:
+                    self.assertGreater(line["size"], 9.8, tag)
+                    self.assertGreater(margin(line["box"], tag["box"]), 1, tag)
+                for a, b in itertools.combinations(tag["lines"], 2):
+                    self.assertGreater(gap(a["box"], b["box"]), 1, tag)
+
+    def test_every_ring_has_a_tag_and_a_touchy_one_gives_its_beats(self):
+        for rounds in self.rounds.values():
+            counts = [{len(tags) for tags in frames} for frames in rounds.values()]
+            self.assertEqual(counts, [{3}, {4}, {5}, {6}, {7}, {8}])
+            self.assertEqual(
+                [words(tag) for tag in rounds["Ghost pepper"][0]],
+                [f"888 / {need}" for need in [100, 90, 80, 80]]
+                + [f"888 / 60 · {beats} beats" for beats in [12, 10, 8, 6]],
+            )
+
+
+unittest.main()

@@ -1,0 +1,80 @@
+// tag_layout.py puts this in the built page. It has the bandleader play every tongue, and sends back
+// each different set of tags that was drawn, in the screen's pixels. It judges nothing.
+let now = 0
+let waitingForFrame = new Map()
+let requestCount = 0
+let patches = []
+
+window.requestAnimationFrame = callback => {
+  waitingForFrame.set(++requestCount, callback)
+  return requestCount
+}
+window.cancelAnimationFrame = id => waitingForFrame.delete(id)
+
+// Neighbors are seldom crowded and quiet at once, so this gives every count three digits.
+const widened = text => text.replace(/^\d+(?= ?\/)/, "888")
+
+const pen = CanvasRenderingContext2D.prototype
+const { measureText } = pen
+const scaleOf = context => context.getTransform().a / devicePixelRatio
+
+pen.measureText = function (text) { return measureText.call(this, widened(text)) }
+
+pen.roundRect = function (x, y, width, height) {
+  patches.push({ box: [x, y, x + width, y + height].map(n => n * scaleOf(this)), lines: [] })
+}
+
+pen.fillText = function (text, x, y) {
+  const ink = this.measureText(text)
+  const box = [
+    x - ink.actualBoundingBoxLeft, y - ink.actualBoundingBoxAscent,
+    x + ink.actualBoundingBoxRight, y + ink.actualBoundingBoxDescent,
+  ]
+  const size = this.font.match(/([\d.]+)px/)[1] * scaleOf(this)
+  patches.at(-1).lines.push({ text: widened(text), size, box: box.map(n => n * scaleOf(this)) })
+}
+
+// Nobody is looking, and painting would take most of the time.
+for (const name of ["drawImage", "fill", "stroke"]) pen[name] = () => {}
+
+async function frame() {
+  const callbacks = waitingForFrame
+  waitingForFrame = new Map()
+  patches = []
+  now += 250
+  for (const callback of callbacks.values()) callback(now)
+  await scheduler.postTask(() => {})
+}
+
+// It ends in the chorus, when the tags give the players' names.
+async function watchRound(pepper) {
+  const seen = new Set()
+  pepper.click()
+  document.querySelector(".toolbar .primary").click()
+  do {
+    await frame()
+    const tags = patches.filter(({ lines }) => lines.length > 0 && lines[0].text !== "Bandleader")
+    seen.add(JSON.stringify(tags))
+  } while (![...seen].at(-1).includes("Big drum"))
+
+  return [...seen].map(tags => JSON.parse(tags))
+}
+
+async function perform() {
+  const width = await (await fetch("/scene")).json()
+  while (patches.length === 0) await frame()
+  document.querySelector("[aria-label=Mute]").click()
+  Object.assign(document.querySelector(".stage").style, { width: `${width}px`, flex: "none" })
+
+  const rounds = {}
+  for (const pepper of document.querySelectorAll(".pantry button")) {
+    rounds[pepper.ariaLabel] = await watchRound(pepper)
+  }
+
+  return rounds
+}
+
+addEventListener("load", async () => {
+  const seen = await perform().catch(error => ({ error: error.stack }))
+  await fetch("/seen", { method: "POST", body: JSON.stringify(seen) })
+})

@@ -110,6 +110,14 @@ the arrows and Space work on the tongue. If a key did it, the tongue also scroll
   see that the press which works a button doesn't press on the tongue, and that Tab reaches every
   button.
 
+### Tags stand clear of each other
+
+- **Only tested:** test/tag_layout.py reads every tag as the bandleader plays each tongue, at the
+  tongue's sizes in windows 320, 390 and 1280 wide, with three digits in each count. There's cloth
+  between any two, and none is cut off. It uses the font of the machine that runs it.
+- A tag's letters are 10 pixels high at 320 by 568. Where a short window makes the tongue smaller than
+  it is there, they shrink with it.
+
 Page tests also cover the mouse, touch and keys, pausing, best times and the layout. They can't hear,
 so the scripts in test/ run the built page in Chromium, and render its sound on a clock of their own.
 Nothing tests a real audio device. test/wiped_canvas.py checks that the picture comes back after the

@@ -72,11 +72,11 @@ pub fn Reading.caption(self) -> Text {
 }
 
 // What's written under its ring. A touchy one says how long it will last, so that a player can
-// plan.
+// plan. That has a line of its own, since on a phone a wider tag would run into the next one.
 pub fn Reading.tag(self) -> Text {
   if @is_in_chorus { return @seat.player.title }
   if @seat.is_touchy() and @alarm.phase == :quiet {
-    return "{@caption()} · {@beats_left().with_noun("beat", "beats")}"
+    return "{@caption()}\n{@beats_left().with_noun("beat", "beats")}"
   }
 
   @caption()

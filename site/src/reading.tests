@@ -25,6 +25,6 @@ test "a fading alarm gets its color back in the chorus" {
 }
 
 test "a touchy alarm's tag says how long it will last" {
-  expect Reading { seat, alarm: Alarm(60, 8), crowd: 15 }.tag() == "15 / 60 · 8 beats"
+  expect Reading { seat, alarm: Alarm(60, 8), crowd: 15 }.tag() == "15 / 60\n8 beats"
   expect Reading { ..after_ringing(2), is_in_chorus: true }.tag() == "Chimes"
 }

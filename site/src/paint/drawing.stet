@@ -65,15 +65,26 @@ pub fn placed(pen: Pen, place: Point, turns: F64, draw: fn()) {
   pen.restore()
 }
 
-// Writes on a rounded patch. `size` is that of the letters.
+const line_spacing = 1.05
+
+pub fn label_height(line_count: Int, size: F64) -> F64 {
+  size * (1.5 + line_spacing * F64(line_count - 1))
+}
+
+// Writes on a rounded patch. `size` is that of the letters, and `center` is that of the first line.
 pub fn label(pen: Pen, text: Str, center: Point, size: F64, ink: Dye, paper: Dye) {
   pen.font = "700 {size}px system-ui, sans-serif"
-  width = pen.measure_text(text).width + size
+  lines = text.lines()
+  var width = 0.0
+  for line in lines { width = max(width, pen.measure_text(line).width + size) }
+  height = label_height(lines.size, size)
   pen.begin_path()
-  pen.round_rect(center.x - width / 2.0, center.y - size * 0.75, width, size * 1.5, size)
+  pen.round_rect(center.x - width / 2.0, center.y - size * 0.75, width, height, size * 0.75)
   stroke(pen, midnight, 5.0)
   fill(pen, paper)
   pen.fill_style = ink.css()
   pen.text_align = :center
-  pen.fill_text(text, center.x, center.y + size * 0.35)
+  for i, line in lines {
+    pen.fill_text(line, center.x, center.y + size * (0.35 + line_spacing * F64(i)))
+  }
 }

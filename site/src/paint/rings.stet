@@ -4,8 +4,9 @@ import math { tau }
 import vectors { vec2 }
 import ../plane { direction, origin }
 import ../reading { Reading, Status }
+import ../tongue { picture_height }
 import ./dye { Dye, ash, chili, cream, hibiscus, marigold, midnight, sky }
-import ./drawing { Pen, circle, fill, label, placed, polygon, stipple, stroke }
+import ./drawing { Pen, circle, fill, label, label_height, placed, polygon, stipple, stroke }
 
 const turns_per_tick = 1.0 / 144.0
 
@@ -122,7 +123,7 @@ fn gauge(pen: Pen, reading: Reading) {
 // The tag that hangs below a ring. `size` is that of its letters.
 pub fn draw_tag(pen: Pen, reading: Reading, size: F64) {
   ring = reading.seat.ring()
-  place = ring.center + vec2(0.0, ring.radius + 12.0 + size * 0.7)
+  top = ring.center.y + ring.radius + 12.0
   dye = accent(reading.status())
   (ink, paper) = if reading.status() is :waiting | :resting {
     (dye, midnight)
@@ -130,5 +131,9 @@ pub fn draw_tag(pen: Pen, reading: Reading, size: F64) {
     (midnight, dye)
   }
 
-  label(pen, reading.tag(), place, size, ink, paper)
+  // Under a ring at the very tip, there's only room for one line.
+  tag = reading.tag()
+  has_room = top + label_height(tag.lines().size, size) < picture_height - 5.0
+  text = if has_room { tag } else { tag.replace("\n", " · ") }
+  label(pen, text, vec2(ring.center.x, top + size * 0.7), size, ink, paper)
 }

@@ -101,6 +101,13 @@ is won, the advice for a spoon in hand ends with the spare.
 200 is a rule of thumb, and no promise that a round with more can be won. The warning only tells: it
 never ends a round or refuses a move.
 
+- **Proved:** The advice counts as a warning just when the rings can be filled with fewer than 200
+  sparks left over, unless the spoon is in hand, the bandleader is playing, the whole band is ringing
+  or a numb ring is crowded. It never does before yogurt has put out a spark, or once the round is won
+  or lost.
+- **Only tested:** The words and numbers in all advice, and that the page shows it, knows of the spoon
+  and the bandleader, and keeps the warning off the tongue. So is that a warned round can be won.
+
 ### A running round gets the keys back
 
 After any click, button or shortcut that leaves the round running, and after the help closes on one,

@@ -18,12 +18,31 @@ It's written in Stet, whose pages are experimental. It has only been tried in Ch
   steer with the arrows and hold Space.
 - A ring's tag shows the sparks that it has and needs, and then the beats that it has left. **Spiky
   rings are touchy,** so park a herd beside each, and sweep those in last.
-- A numb ring recovers after four beats without its crowd, which needn't be in a row.
+- The number over the hand's circle is how many sparks are inside it.
+- A numb ring recovers after four beats without its crowd, which needn't be in a row. Its tag gives
+  its name until then, and so does every tag during a pause.
 - **Water** (W) flings every spark across the tongue. **Yogurt** (Y) on the middle of a ring refreshes
   it at once, and puts out every spark that it touches during the beat that it takes to soak in.
   So the price on the spoon is the least that it will cost.
-- **Show me** starts over, and has a bandleader play the tongue. That round sets no best time, even if
-  you take it over.
+- **Show me** starts over, and has a bandleader play the tongue. That round sets no best time or
+  score, even if you take it over.
+- **Encore** (E) is offered once after the chorus, while there are sparks enough for every ring. If
+  the bandleader won the chorus, it plays the encore too, until you take over.
+
+### The encore
+
+- It keeps the tongue and the sparks. Every alarm starts it fresh and ringing, and then the ordinary
+  rules apply again.
+- The dancers call for some of the band. A call is answered, and scores one, when just those players
+  have rung for one unbroken bar since it was made. A numb player is silent.
+- Every fourth call is for everyone. The others are drawn afresh: at least one player, not everyone,
+  two touchy ones at most, and never the same as the call before.
+- Each call comes on the first beat that it can. The first allows 60 beats, and each later one 3
+  fewer, down to 8. A pause or the help stops that clock.
+- The third miss ends it. So does yogurt that leaves fewer sparks than all the rings need, though a bar
+  under way may finish first, and counts.
+- Each pepper keeps its best score, which is saved the moment that it's beaten. No encore changes a
+  best time.
 
 ## Its rules
 

@@ -13,6 +13,11 @@ WIDTHS = [304, 374, 667]
 OUTLINE = 2.5 / 860
 CLOTH = 10 / 860
 
+GHOST_BAND = (
+    "Big drum", "Log drum", "Iron bell", "Ankle bells",
+    "Talking drum", "Chimes", "Tin whistle", "Pea whistle",
+)
+
 
 def gap(a, b):
     """A box is its left, top, right and bottom."""
@@ -34,8 +39,8 @@ class Tags(unittest.TestCase):
         cls.frames = [
             (width, pepper, tags)
             for width, rounds in cls.rounds.items()
-            for pepper, frames in rounds.items()
-            for tags in frames
+            for pepper, seen in rounds.items()
+            for tags in seen["running"] + seen["paused"]
         ]
 
     def test_there_is_cloth_between_any_two_tags(self):
@@ -67,13 +72,21 @@ class Tags(unittest.TestCase):
 
     def test_every_ring_has_a_tag_and_a_touchy_one_gives_its_beats(self):
         for rounds in self.rounds.values():
-            counts = [{len(tags) for tags in frames} for frames in rounds.values()]
+            counts = [{len(tags) for tags in seen["running"]} for seen in rounds.values()]
             self.assertEqual(counts, [{3}, {4}, {5}, {6}, {7}, {8}])
             self.assertEqual(
-                [words(tag) for tag in rounds["Ghost pepper"][0]],
+                [words(tag) for tag in rounds["Ghost pepper"]["running"][0]],
                 [f"888 / {need}" for need in [100, 90, 80, 80]]
                 + [f"888 / 60 · {beats} beats" for beats in [12, 10, 8, 6]],
             )
+
+    def test_every_tag_gives_its_name_during_a_pause(self):
+        for rounds in self.rounds.values():
+            names = {
+                tuple(tag["lines"][0]["text"] for tag in tags)
+                for tags in rounds["Ghost pepper"]["paused"]
+            }
+            self.assertEqual(names, {GHOST_BAND})
 
 
 unittest.main()

@@ -1,5 +1,6 @@
-// tag_layout.py puts this in the built page. It has the bandleader play every tongue, and sends back
-// each different set of tags that was drawn, in the screen's pixels. It judges nothing.
+// tag_layout.py puts this in the built page. It has the bandleader play every tongue, with a pause
+// after each frame, and sends back each different set of tags that was drawn, in the screen's pixels.
+// It judges nothing.
 let now = 0
 let waitingForFrame = new Map()
 let requestCount = 0
@@ -46,18 +47,31 @@ async function frame() {
   await scheduler.postTask(() => {})
 }
 
+async function click(selector) {
+  document.querySelector(selector).click()
+  await scheduler.postTask(() => {})
+}
+
+async function nextTags() {
+  await frame()
+  const tags = patches.filter(({ lines }) => lines.length > 0 && lines[0].text !== "Bandleader")
+  return JSON.stringify(tags)
+}
+
 // It ends in the chorus, when the tags give the players' names.
 async function watchRound(pepper) {
-  const seen = new Set()
+  const [running, paused] = [new Set(), new Set()]
   pepper.click()
   document.querySelector(".toolbar .primary").click()
   do {
-    await frame()
-    const tags = patches.filter(({ lines }) => lines.length > 0 && lines[0].text !== "Bandleader")
-    seen.add(JSON.stringify(tags))
-  } while (![...seen].at(-1).includes("Big drum"))
+    running.add(await nextTags())
+    await click("[aria-label=Pause]")
+    paused.add(await nextTags())
+    await click("[aria-label=Resume]")
+  } while (!document.querySelector("[aria-label=Result]"))
 
-  return [...seen].map(tags => JSON.parse(tags))
+  const parsed = seen => [...seen].map(tags => JSON.parse(tags))
+  return { running: parsed(running), paused: parsed(paused) }
 }
 
 async function perform() {

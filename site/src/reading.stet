@@ -73,11 +73,14 @@ pub fn Reading.caption(self) -> Text {
 
 // What's written under its ring. A touchy one says how long it will last, so that a player can
 // plan. That has a line of its own, since on a phone a wider tag would run into the next one.
-pub fn Reading.tag(self) -> Text {
+pub fn Reading.tag(self, is_paused: Bool = false) -> Text {
   if @is_in_chorus { return @seat.player.title }
+
+  var lines: List<Text> = [@caption()]
+  if is_paused or @alarm.phase == :numb { lines.insert(0, @seat.player.title) }
   if @seat.is_touchy() and @alarm.phase == :quiet {
-    return "{@caption()}\n{@beats_left().with_noun("beat", "beats")}"
+    lines.push(@beats_left().with_noun("beat", "beats"))
   }
 
-  @caption()
+  lines.join("\n")
 }

@@ -28,3 +28,13 @@ test "a touchy alarm's tag says how long it will last" {
   expect Reading { seat, alarm: Alarm(60, 8), crowd: 15 }.tag() == "15 / 60\n8 beats"
   expect Reading { ..after_ringing(2), is_in_chorus: true }.tag() == "Chimes"
 }
+
+test "a numb alarm's tag gives its name, and so does every tag during a pause" {
+  expect after_ringing(8).tag(is_paused: each(false, true)) == "Chimes\nNumb"
+  expect after_ringing(8, crowd: 59).tag() == "Chimes\nResting"
+  expect after_ringing(7).tag() == "Fading: 1"
+  expect after_ringing(7).tag(is_paused: true) == "Chimes\nFading: 1"
+  expect Reading { seat, alarm: Alarm(60, 8), crowd: 15 }.tag(is_paused: true)
+    == "Chimes\n15 / 60\n8 beats"
+  expect Reading { ..after_ringing(2), is_in_chorus: true }.tag(is_paused: true) == "Chimes"
+}

@@ -65,7 +65,7 @@ pub fn placed(pen: Pen, place: Point, turns: F64, draw: fn()) {
   pen.restore()
 }
 
-const line_spacing = 1.05
+const line_spacing = 1.15
 
 pub fn label_height(line_count: Int, size: F64) -> F64 {
   size * (1.5 + line_spacing * F64(line_count - 1))

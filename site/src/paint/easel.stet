@@ -56,7 +56,7 @@ fn Easel.is_intact(self) -> Bool {
 }
 
 // `progress` is how far this frame is from one tick to the next, from 0 to 1.
-pub fn Easel.paint(edit self, round: Round, progress: F64, cursor: Cursor) {
+pub fn Easel.paint(edit self, round: Round, progress: F64, cursor: Cursor, is_paused: Bool) {
   is_resized = sharp_width(@pen.canvas) != @backdrop.canvas.width
   if round.pepper != @pepper or is_resized or not @is_intact() { self = Easel(@pen, round.pepper) }
 
@@ -76,7 +76,7 @@ pub fn Easel.paint(edit self, round: Round, progress: F64, cursor: Cursor) {
   @embers.draw(@pen, round.flock.sparks, progress)
   for dollop in round.dollops { remedies.yogurt(@pen, dollop) }
   if ripple is some(center) { waves.outline(@pen, center, 1.0) }
-  for reading in alarms { rings.draw_tag(@pen, reading, @tag_size) }
+  for reading in alarms { rings.draw_tag(@pen, reading, @tag_size, is_paused) }
   @paint_cursor(round, cursor)
 }
 

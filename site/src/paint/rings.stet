@@ -121,7 +121,7 @@ fn gauge(pen: Pen, reading: Reading) {
 }
 
 // The tag that hangs below a ring. `size` is that of its letters.
-pub fn draw_tag(pen: Pen, reading: Reading, size: F64) {
+pub fn draw_tag(pen: Pen, reading: Reading, size: F64, is_paused: Bool) {
   ring = reading.seat.ring()
   top = ring.center.y + ring.radius + 12.0
   dye = accent(reading.status())
@@ -132,7 +132,7 @@ pub fn draw_tag(pen: Pen, reading: Reading, size: F64) {
   }
 
   // Under a ring at the very tip, there's only room for one line.
-  tag = reading.tag()
+  tag = reading.tag(is_paused: is_paused)
   has_room = top + label_height(tag.lines().size, size) < picture_height - 5.0
   text = if has_room { tag } else { tag.replace("\n", " · ") }
   label(pen, text, vec2(ring.center.x, top + size * 0.7), size, ink, paper)

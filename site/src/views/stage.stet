@@ -54,7 +54,7 @@ fn animate(canvas: HTMLCanvasElement) {
   var easel = Easel(pen, game.round.pepper)
   var last_frame = await Window.next_frame()
   loop {
-    easel.paint(game.round, game.progress, hand.cursor)
+    easel.paint(game.round, game.progress, hand.cursor, game.is_paused)
     now = await Window.next_frame()
     seconds = min((now - last_frame) / 1000.0, longest_frame_seconds)
     hand.follow_arrows(seconds)

@@ -54,8 +54,7 @@ async function click(selector) {
 
 async function nextTags() {
   await frame()
-  const tags = patches.filter(({ lines }) => lines.length > 0 && lines[0].text !== "Bandleader")
-  return JSON.stringify(tags)
+  return JSON.stringify(patches.filter(({ lines }) => lines[0] && !/^Bandleader/.test(lines[0].text)))
 }
 
 // It ends in the chorus, when the tags give the players' names.

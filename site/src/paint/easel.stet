@@ -3,8 +3,9 @@ import browser
 import vectors { vec2 }
 import ../beat { ticks_per_bar }
 import ../pepper { Pepper }
-import ../plane { Point }
+import ../plane { Circle, Point }
 import ../reading { Reading, readings }
+import ../ripple { reach }
 import ../round { Round }
 import ../tongue { picture_height, picture_width }
 import ./dance
@@ -77,19 +78,30 @@ pub fn Easel.paint(edit self, round: Round, progress: F64, cursor: Cursor, is_pa
   for dollop in round.dollops { remedies.yogurt(@pen, dollop) }
   if ripple is some(center) { waves.outline(@pen, center, 1.0) }
   for reading in alarms { rings.draw_tag(@pen, reading, @tag_size, is_paused) }
-  @paint_cursor(round, cursor)
+  @paint_cursor(round, cursor, ripple)
 }
 
-fn Easel.paint_cursor(self, round: Round, cursor: Cursor) {
+fn Easel.paint_cursor(self, round: Round, cursor: Cursor, ripple: Point?) {
   match cursor {
-    :hidden => {}
-    :hand(point) => waves.outline(@pen, point, 0.55)
+    :hidden => if ripple is some(center) {
+      waves.headcount(@pen, in_hand(round, center), center, @tag_size)
+    }
+    :hand(point) => {
+      waves.outline(@pen, point, 0.55)
+      waves.headcount(@pen, in_hand(round, point), point, @tag_size)
+    }
     :spoon(point) => remedies.spoon(@pen, round, point, @tag_size)
     :bandleader(point) => {
       if round.ripple is none { waves.outline(@pen, point, 0.55) }
-      label(@pen, "Bandleader", point - vec2(0.0, 74.0), @tag_size, cream, hibiscus)
+      words = "Bandleader: {in_hand(round, point)}"
+      label(@pen, words, point - vec2(0.0, 74.0), @tag_size, cream, hibiscus)
     }
   }
+}
+
+// The sparks in the hand's circle, which is the ripple's while there is one.
+fn in_hand(round: Round, hand: Point) -> Int {
+  round.flock.count_in(Circle { center: round.ripple?.center else hand, radius: reach })
 }
 
 fn Easel.paint_cloth(edit self, ripple: Point?, time: F64) {

@@ -1,10 +1,11 @@
 // Draws the ripple as a fold in the cloth, and the rings that spread from it.
 import browser
 import math { tau }
+import vectors { vec2 }
 import ../plane { Point, origin }
 import ../ripple { reach }
-import ../tongue { picture_height, picture_width }
-import ./drawing { Pen, circle, stipple, stroke }
+import ../tongue { middle, picture_height, picture_width, root }
+import ./drawing { Pen, circle, label, stipple, stroke }
 import ./dye { cream, midnight, sky }
 
 const wake_ticks = 26.0
@@ -59,6 +60,27 @@ pub fn pucker(pen: Pen, cloth: HTMLCanvasElement, center: Point, time: F64) {
 pub fn outline(pen: Pen, center: Point, opacity: F64) {
   circle(pen, center, reach)
   stipple(pen, cream, 4.5, tau * reach / 30.0, opacity: opacity)
+}
+
+// Says how many sparks are inside that outline. `size` is that of the digits.
+pub fn headcount(pen: Pen, count: Int, center: Point, size: F64) {
+  label(pen, "{count}", headcount_place(center, size), size, midnight, cream)
+}
+
+// A fingertip is wider than the circle on a phone, so the number stands well above it. Near the
+// teeth, where a sign could hide it, it swings round to the side.
+fn headcount_place(center: Point, size: F64) -> Point {
+  away = reach + 2.0 * size
+  rise = min(away, center.y - F64(root) - size / 2.0)
+  aside = (away * away - rise * rise).sqrt()
+  center + vec2(if center.x < F64(middle) { aside } else { -aside }, -rise)
+}
+
+test "on a phone, the count is 39 pixels from the finger, and never under a sign or off the side" {
+  center = vec2(each(90.0, 429.0, 430.0, 770.0), each(190.0, 262.0, 315.0, 317.0, 965.0))
+  place = headcount_place(center, 28.0)
+  expect (place - center).length() * 304.0 / 860.0 > 39.0 and place.y < center.y + 15.0
+  expect place.y > 200.0 and 90.0 <= place.x <= 770.0
 }
 
 test "a wake dies away, and doesn't last into the next round" {

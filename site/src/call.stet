@@ -13,9 +13,13 @@ const most_touchy = 2
 // Calls are numbered from 1.
 pub fn beats_allowed(number: Int) -> Int {
   require number >= 1
-  claim result == if number <= 18 { 63 - 3 * number } else { 8 }
+  claim result * 24 == ticks_allowed(number)
 
   max(first_beats - beats_lost_per_call * (number - 1), fewest_beats)
+}
+
+pub spec fn ticks_allowed(number: Int) -> Int {
+  24 * if number <= 18 { 63 - 3 * number } else { 8 }
 }
 
 // Every call that the rules allow is as likely as any other.

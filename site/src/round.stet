@@ -3,7 +3,8 @@
 import random { Rng }
 import ./alarm { Alarm }
 import ./band { Band }
-import ./beat { ticks_per_beat }
+import ./beat { is_on_beat, ticks_per_beat }
+import ./encore { Encore }
 import ./flock { Flock }
 import ./pepper { Pepper, Seat, sparks_per_bite }
 import ./plane { Circle, Point }
@@ -28,6 +29,7 @@ pub type Round {
   pub readonly is_bitten: Bool = false,
   // How many sparks yogurt has put out.
   pub readonly quenched: Int = 0,
+  pub readonly encore: Encore? = none,
   rng: Rng,
 }
   claim @band.alarms.size == @seats.size
@@ -49,8 +51,15 @@ pub type Round {
       and @quenched == old @quenched
       and identical(@dollops, old @dollops)
   }
-  // Only time and yogurt change an alarm.
-  claim every pub method except [spoon_yogurt, tick] { identical(@band, old @band) }
+  // Only time, yogurt and the start of the encore change an alarm or a score.
+  claim every pub method except [spoon_yogurt, tick, start_encore] {
+    identical(@band, old @band) and identical(@encore, old @encore)
+  }
+  // An encore is never a chorus, so it can't be won, or lead to another.
+  claim @band.is_encore == (@encore is not none)
+  claim every pub method {
+    if old @encore is not none { @encore is not none }
+  }
 
 // A pepper always spills the same way, so that two tries at it can be compared.
 pub fn Round.new(pepper: Pepper) -> Round {
@@ -78,17 +87,55 @@ pub fn Round.crowds(self) -> List<Int> {
 
 pub fn Round.sparks_needed(self) -> Int { @seats.sum(seat => seat.need) }
 
-// Whether yogurt has left too few sparks to fill every ring. A whole band that's ringing plays on
-// until the next beat, and may finish its bar by then, so the answer waits for that.
+fn Round.is_short(self) -> Bool { @spark_count() < @sparks_needed() }
+
+// Whether just the players who are called for are ringing.
+pub fn Round.is_call_met(self) -> Bool { @encore?.is_met(@band.ringing()) else false }
+
+// Whether yogurt has left too few sparks to fill every ring. A bar that's under way may still be
+// finished, so the answer waits for that.
 pub fn Round.is_too_cool(self) -> Bool {
-  claim if @is_bitten and @band.together == 0 {
+  claim if @is_bitten and @band.together == 0 and not @is_call_met() {
     result == (1000 - @quenched < @seats.sum(seat => seat.need))
   }
 
-  // Nobody is told to give up after winning, or while they have three quarters of the chili.
+  // Nobody is told to give up in the chorus, or while they have three quarters of the chili.
   claim if result { not @band.is_in_chorus() and @quenched > 250 }
 
-  @is_bitten and @band.together == 0 and @spark_count() < @sparks_needed()
+  @is_bitten and @band.together == 0 and not @is_call_met() and @is_short()
+}
+
+pub fn Round.offers_encore(self) -> Bool {
+  claim result == (@band.is_in_chorus() and @spark_count() >= @seats.sum(seat => seat.need))
+  claim if result { @encore is none }
+
+  @band.is_in_chorus() and not @is_short()
+}
+
+// `seed` decides its calls.
+pub fn Round.start_encore(edit self, seed: Int) {
+  claim identical(@flock, old @flock) and @pepper == old @pepper and @band.clock == old @band.clock
+  claim if old @offers_encore() {
+    (every alarm in @band.alarms { alarm.is_fresh() and alarm.phase == :ringing })
+      and @encore is some(encore)
+      and encore.number() == 1
+      and not encore.is_over()
+      and (encore.stage == :calling) == (@band.clock % 24 == 0)
+  } else {
+    identical(self, old self)
+  }
+
+  if not @offers_encore() { return }
+  @band.start_encore()
+  @encore = Encore(seed)
+  @go_on_with_encore()
+}
+
+fn Round.go_on_with_encore(edit self) {
+  is_short = @is_short()
+  if edit @encore is some(encore) {
+    encore.go_on(@seats, @band.ringing(), is_on_beat(@band.clock), is_short)
+  }
 }
 
 pub fn Round.bite(edit self) {
@@ -136,6 +183,14 @@ pub fn Round.tick(edit self, hand: Point?) {
   // The band gets one tick, with the sparks that are left in each ring, and nothing else.
   claim @band == ticked_band(old @band, @crowds())
 
+  // An encore hears who really rang during this tick, and hears it once.
+  claim if old @encore is some(was) {
+    @encore is some(encore)
+      and encore.score == heard(was, old @band).score
+      and encore.misses == heard(was, old @band).misses
+  }
+
+  if edit @encore is some(encore) { encore.listen(@band.ringing(), @band.clock + 1) }
   @ripple = hand.map(point => dragged(@ripple, point))
   @flock.tick(@pepper.fidget, @seats.map(Seat.ring), @ripple)
   @quench(@dollops.map(dollop => dollop.circle))
@@ -143,6 +198,7 @@ pub fn Round.tick(edit self, hand: Point?) {
     .filter(dollop => dollop.ticks_left > 1)
     .map(dollop => Dollop { ..dollop, ticks_left: dollop.ticks_left - 1 })
   @band.tick(@crowds())
+  @go_on_with_encore()
 }
 
 // Where a tick would leave the sparks if there were no yogurt. Only claims and tests call this.
@@ -160,6 +216,13 @@ fn ticked_band(start: Band, crowds: [Int]) -> Band {
   var band = start
   band.tick(crowds)
   band
+}
+
+// Only a claim calls this.
+fn heard(start: Encore, band: Band) -> Encore {
+  var encore = start
+  encore.listen(band.ringing(), band.clock + 1)
+  encore
 }
 
 fn dragged(ripple: Ripple?, hand: Point) -> Ripple {
@@ -224,6 +287,8 @@ pub fn Round.spoon_yogurt(edit self, center: Point) {
 
     if circle.has(seat.ring().center) { @band.refresh(i) }
   }
+
+  @go_on_with_encore()
 }
 
 fn Round.quench(edit self, circles: [Circle]) { @quenched += @flock.quench(circles) }

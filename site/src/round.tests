@@ -240,3 +240,151 @@ test "whatever the player does, every spark stays on the tongue" (moves: [Move; 
     spark => (spark.position - tongue.nearest(spark.position)).length() < 1e-9
   )
 }
+
+pub fn won(pepper: Pepper) -> Round { in_the_last_bar(pepper, 96) }
+
+fn encore_of(round: Round) -> Encore { round.encore else panic("the encore has started") }
+
+// The encore's first call has just been made, and it's for the players in these seats.
+pub fn calling_for(take round: Round, seats: [Int]) -> Round {
+  while round.band.clock % 24 != 0 { round.tick(none) }
+  wanted = List.filled_by(round.seats.size, i => seats.has(i))
+  var seed = 0
+  loop {
+    var tried = copy round
+    tried.start_encore(seed)
+    if encore_of(tried).called == wanted { return tried }
+    seed += 1
+  }
+}
+
+// Drags a ring's herd to the middle of the tongue, and returns at the tick when its alarm stops.
+pub fn silence(edit round: Round, index: Int) {
+  (from, to) = (round.seats[index].ring().center, round.pepper.bite_point())
+  var tick = 0
+  while round.band.alarms[index].phase == :ringing {
+    round.tick(from.mix(to, min(F64(tick) / 30.0, 1.0)))
+    tick += 1
+  }
+
+  round.drop_ripple()
+}
+
+test "an encore keeps the sparks, and a whistle that was fading starts it fresh" {
+  // The bandleader is too quick to let it fade, so the bell drops out of the bar and rejoins.
+  var round = in_the_last_bar(:cayenne, 30)
+  silence(edit round, 2)
+  drag(edit round, vec2(430.0, 380.0), round.seats[2].ring().center)
+  while not round.band.is_in_chorus() and round.band.clock < 2000 { round.tick(none) }
+  expect round.band.is_in_chorus() and round.band.alarms[3].is_fading()
+  idle(edit round, 108)
+
+  sparks = round.flock.sparks.map(spark => spark.position)
+  round.start_encore(0)
+  expect round.flock.sparks.map(spark => spark.position) == sparks
+  for beat in 0..=10 {
+    whistle = round.band.alarms[3]
+    expect whistle.vigor() == 24 * min(10 - beat, 4)
+    expect whistle.phase == if beat < 10 { :ringing } else { :numb }
+    idle(edit round, 1)
+  }
+}
+
+test "no encore starts before the chorus, or during or after another" {
+  var round = in_the_last_bar(:jalapeno, 95)
+  round.start_encore(0)
+  expect round.encore is none
+  round.tick(none)
+  round.start_encore(0)
+  for beats in [10, 240] {
+    idle(edit round, beats)
+    (band, ticks_left) = (copy round.band, encore_of(round).ticks_left())
+    round.start_encore(1)
+    expect round.band == band and encore_of(round).ticks_left() == ticks_left
+  }
+
+  expect encore_of(round).is_over()
+}
+
+test "a call for two doesn't score while a third rings, but does a bar after that one stops" {
+  var round = calling_for(won(:jalapeno), [0, 1])
+  idle(edit round, 8)
+  expect round.band.ringing_count() == 3 and encore_of(round).score == 0
+  silence(edit round, 2)
+  for _ in 0..95 { round.tick(none) }
+  expect round.is_call_met() and encore_of(round).score == 0
+  round.tick(none)
+  expect encore_of(round).score == 1
+}
+
+test "if a player drops out after three beats, the bar starts over when it rejoins" {
+  var round = calling_for(won(:jalapeno), [0, 1])
+  silence(edit round, 2)
+  idle(edit round, 2)
+  silence(edit round, 1)
+  expect encore_of(round).held == 72
+  (from, to) = (round.pepper.bite_point(), round.seats[1].ring().center)
+  for tick in 0..200 {
+    if round.is_call_met() { break }
+    round.tick(from.mix(to, min(F64(tick) / 30.0, 1.0)))
+  }
+
+  for _ in 0..95 { round.tick(none) }
+  expect encore_of(round).score == 0
+  round.tick(none)
+  expect encore_of(round).score == 1
+}
+
+test "a numb player is silent, so a call can be answered by waiting for one" {
+  var round = calling_for(won(:cayenne), [0, 1, 2])
+  idle(edit round, 13)
+  expect round.band.alarms[3].phase == :numb and encore_of(round).score == 0
+  idle(edit round, 1)
+  expect encore_of(round).score == 1
+}
+
+const bare_cloth: Point = vec2(-500.0, -500.0)
+
+// This many sparks are left by a spoonful.
+pub fn spooned_down(take round: Round, left: Int) -> Round {
+  var thin = thinned(round, left)
+  thin.spoon_yogurt(bare_cloth)
+  thin
+}
+
+test "yogurt that leaves the ghost pepper 590 sparks lets an encore go on, and 589 ends it" {
+  round = calling_for(won(:ghost), [0])
+  var enough = spooned_down(round, 590)
+  idle(edit enough, 2)
+  expect encore_of(enough).stage == :calling
+  expect encore_of(spooned_down(round, 589)).stage == :over(:too_much_yogurt)
+}
+
+test "yogurt ends an encore as it soaks in, too" {
+  var round = thinned(calling_for(won(:jalapeno), [0]), 311)
+  round.dollops.push(Dollop {
+    circle: Circle { center: round.seats[1].ring().center, radius: 58.0 },
+  })
+
+  round.tick(none)
+  expect encore_of(round).stage == :over(:too_much_yogurt)
+}
+
+test "when yogurt falls two beats into a bar, the bar finishes and scores first" {
+  var round = calling_for(won(:ghost), [0])
+  for i in 1..8 { silence(edit round, i) }
+  while encore_of(round).held < 48 { round.tick(none) }
+  round = spooned_down(round, 589)
+  for _ in 0..47 { round.tick(none) }
+  expect not encore_of(round).is_over() and not round.is_too_cool()
+  round.tick(none)
+  expect encore_of(round).score == 1 and encore_of(round).stage == :over(:too_much_yogurt)
+}
+
+test "an encore is only offered with sparks enough for every ring" {
+  round = won(:ghost)
+  expect spooned_down(round, 590).offers_encore()
+  var short = spooned_down(round, 589)
+  short.start_encore(0)
+  expect not short.offers_encore() and short.encore is none and short.band.is_in_chorus()
+}

@@ -22,10 +22,16 @@ pub type Bandleader {
   step: Step = :pausing(3 * pause_ticks),
   // Once every herd is waiting in its place, it sweeps the parked ones in.
   is_finale: Bool = false,
+  // The seats that it's working to set off. It keeps the others silent.
+  called: List<Bool>,
 }
 
 pub fn Bandleader.new(round: Round) -> Bandleader {
-  Bandleader { hand: round.pepper.bite_point(), waiting_places: errand.waiting_places(round) }
+  Bandleader {
+    hand: round.pepper.bite_point(),
+    waiting_places: errand.waiting_places(round),
+    called: List.filled(round.seats.size, true),
+  }
 }
 
 // Moves its hand for one tick, and returns where it's pressing, if anywhere.
@@ -47,23 +53,61 @@ fn Bandleader.approach(edit self, goal: Point, speed: F64) -> Bool {
 }
 
 fn Bandleader.plan(edit self, round: Round) -> Errand? {
+  if round.encore is some(encore) {
+    if encore.stage != :calling { return none }
+    if encore.called != @called {
+      @called = encore.called
+      @is_finale = false
+    }
+  }
+
   // Water undoes the parking, so it calls off the finale.
   if round.flock.sparks.any(spark => spark.landing is not none) {
     @is_finale = false
     return none
   }
 
-  if round.band.alarms.any(alarm => alarm.phase == :numb) {
+  if @called_seats().any(i => round.band.alarms[i].phase == :numb) {
     @is_finale = false
   } else if @neediest(round) is none {
     @is_finale = true
   }
 
+  if @hush(round) is some(hush) { return hush }
   if @rescue(round) is some(rescue) { return rescue }
 
   index = try @neediest(round)
   goals = @goals(round)
-  errand.fetch(round, goals[index], @shortfall(round, index) + spare_sparks, goals)
+  wanted = @shortfall(round, index) + spare_sparks
+  errand.fetch(round, goals[index], wanted, goals, spares: @spares(round))
+}
+
+// An encore's calls use up the loose sparks, so it borrows from herds that are too big or not
+// called.
+fn Bandleader.spares(self, round: Round) -> List<Int> {
+  if round.encore is none { return [] }
+
+  goals = @goals(round)
+  List.filled_by(goals.size, i => {
+    kept = if @called[i] { round.seats[i].need + parking_margin } else { 0 }
+    max(round.flock.count_in(goals[i]) - kept, 0)
+  })
+}
+
+fn Bandleader.called_seats(self) -> List<Int> {
+  List.filled_by(@called.size, i => i).filter(i => @called[i])
+}
+
+// Drags the herd out of a ring that isn't called for.
+fn Bandleader.hush(self, round: Round) -> Errand? {
+  for i, seat in round.seats {
+    if @called[i] or round.flock.count_in(seat.ring()) < seat.need { continue }
+
+    to = if seat.is_touchy() { @waiting_places[i].center } else { round.pepper.bite_point() }
+    return Errand { from: seat.ring().center, to }
+  }
+
+  none
 }
 
 fn Bandleader.goals(self, round: Round) -> List<Circle> {
@@ -93,7 +137,7 @@ fn needs_rest(round: Round, index: Int) -> Bool {
 // The touchiest herds are the first to be parked, since that starts no clock, and the last to go
 // in.
 fn Bandleader.neediest(self, round: Round) -> Int? {
-  short = List.filled_by(round.seats.size, i => i).filter(i => @shortfall(round, i) > 0)
+  short = @called_seats().filter(i => @shortfall(round, i) > 0)
   short.max_by(i => (round.seats[i].is_touchy() and not @is_finale, round.seats[i].stamina))
 }
 
@@ -101,6 +145,10 @@ fn Bandleader.shortfall(self, round: Round, index: Int) -> Int {
   if needs_rest(round, index) { return 0 }
 
   seat = round.seats[index]
-  margin = if seat.is_touchy() and not @is_finale { parking_margin } else { 0 }
-  seat.need + margin - round.flock.count_in(@goals(round)[index])
+  missing = seat.need - round.flock.count_in(@goals(round)[index])
+  if @is_finale or not seat.is_touchy() { return missing }
+
+  // A herd that has been parked for several calls has partly drifted into its ring.
+  drifted = if round.encore is none { 0 } else { round.flock.count_in(seat.ring()) }
+  missing + parking_margin - drifted
 }

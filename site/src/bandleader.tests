@@ -130,3 +130,31 @@ test "on the hottest tongues, an alarm goes numb if nothing is parked" {
 
   expect not round.band.is_in_chorus()
 }
+
+fn answers_six(edit round: Round, seed: Int) -> Bool {
+  round.start_encore(seed)
+  var leader = Bandleader(round)
+  while round.encore is some(encore) and encore.score < 6 and not encore.is_over() {
+    round.tick(leader.play(round))
+  }
+
+  round.encore?.score == 6
+}
+
+test "by dragging alone, the bandleader answers six calls of an encore on every tongue" {
+  set_time_limit(120s)
+  var round = Round(each(Pepper.all))
+  round.bite()
+  play_out(edit round)
+  expect answers_six(edit round, each(1000, 1001)) and round.spark_count() == 1000
+}
+
+test "the encores in which the bandleader once ran out of loose sparks now go well" {
+  set_time_limit(120s)
+  seed = each(283, 377, 413)
+  var round = Round(:ghost)
+  round.bite()
+  play_out(edit round)
+  for _ in 0..seed * seed % 4801 { round.tick(none) }
+  expect answers_six(edit round, seed)
+}

@@ -48,18 +48,35 @@ fn clearance(spot: Point, obstacles: [Circle]) -> F64 {
 }
 
 // The drag that brings nearest to `wanted` sparks to `goal`, while robbing the `taken` places
-// least.
-pub fn fetch(round: Round, goal: Circle, wanted: Int, taken: [Circle]) -> Errand? {
+// least. `spares` has how many sparks each of those can give up without being robbed, if any can.
+pub fn fetch(
+  round: Round,
+  goal: Circle,
+  wanted: Int,
+  taken: [Circle],
+  spares: [Int] = [],
+) -> Errand? {
   outside = round.flock.sparks.map(spark => spark.position).filter(point => not goal.has(point))
   free = outside.filter(point => not taken.any(place => place.has(point)))
-  spoken_for = outside.filter(point => taken.any(place => place.has(point)))
+  herds = List.filled_by(taken.size, i => {
+    members = outside.filter(point => taken.find_where(place => place.has(point)) == i)
+    Herd { members, spare: spares.get(i) else 0 }
+  })
 
+  starts = free + herds.filter(herd => herd.spare > 0).flat_map(herd => herd.members)
   var errands = List<Errand>()
-  for i in 0..free.size by 6 { errands.push(Errand { from: free[i], to: goal.center }) }
+  for i in 0..starts.size by 6 { errands.push(Errand { from: starts[i], to: goal.center }) }
 
   errands.min_by(errand => {
-    haul = free.count(point => errand.sweeps(point))
-    robbed = spoken_for.count(point => errand.sweeps(point))
+    var haul = free.count(point => errand.sweeps(point)), robbed = 0
+    for herd in herds {
+      swept = herd.members.count(point => errand.sweeps(point))
+      haul += min(swept, herd.spare)
+      robbed += max(swept - herd.spare, 0)
+    }
+
     F64((haul - wanted).abs() + 2 * robbed) + distance(errand.from, errand.to) / 40.0
   })
 }
+
+data Herd { members: List<Point>, spare: Int }

@@ -1,4 +1,6 @@
 // The one thing that it would most help the player to hear now.
+import ./call
+import ./encore { Encore }
 import ./pepper { Pepper }
 import ./reading { readings }
 import ./round { Round }
@@ -25,7 +27,9 @@ pub fn advice(round: Round, has_spoon: Bool = false, has_leader: Bool = false) -
     alarm.phase == :numb and round.crowds()[i] >= alarm.need
   }
 
-  spec has_other_news = has_spoon or has_leader or round.band.together > 0 or is_overwhelmed
+  spec has_encore_news = round.is_call_met() or round.is_encore_over()
+  spec has_other_news =
+    has_spoon or has_leader or round.band.together > 0 or is_overwhelmed or has_encore_news
   claim result.is_warning == (is_barely_enough and not has_other_news)
 
   // Nobody is warned who has lost nothing to yogurt, or whose round is already won or lost.
@@ -38,7 +42,16 @@ pub fn advice(round: Round, has_spoon: Bool = false, has_leader: Bool = false) -
     return Advice { text: warning(spare(round)), is_warning: true }
   }
 
+  if round.encore is some(encore) { return Advice { text: announcement(round, encore) } }
   Advice { text: opening(round.pepper) }
+}
+
+fn announcement(round: Round, encore: Encore) -> Text {
+  if encore.stage != :calling { return "Here comes call {encore.number()}." }
+  if not encore.called.has(false) { return "The dancers call for the whole band!" }
+
+  names = call.players(encore.called, round.seats).map(seat => seat.player.title)
+  "The dancers call for: {names.join(", ")}. Nobody else!"
 }
 
 fn spare(round: Round) -> Int { max(round.spark_count() - round.sparks_needed(), 0) }
@@ -52,12 +65,19 @@ fn warning(count: Int) -> Text {
 
 // What there is to say about this very moment, if anything.
 fn news(round: Round, has_spoon: Bool, has_leader: Bool) -> Text? {
+  hold = "That's the call! Hold it for one bar."
   if has_spoon {
-    how =
+    how = if round.is_call_met() {
+      hold
+    } else {
       "Drop the yogurt on the middle of a ring to refresh it. Every spark that it touches is lost."
+    }
+
     if round.band.is_in_chorus() { return how }
     return "{how} Sparks to spare: {spare(round)}."
   }
+
+  if round.is_call_met() { return hold }
 
   if has_leader {
     return "The bandleader is showing you how. Press on the tongue to take over."
@@ -69,6 +89,10 @@ fn news(round: Round, has_spoon: Bool, has_leader: Bool) -> Text? {
 
   if round.band.is_in_chorus() {
     return "Full chorus! The band plays on for as long as you like."
+  }
+
+  if round.is_encore_over() {
+    return "The encore is over. Play the pepper again for another."
   }
 
   if round.is_too_cool() {

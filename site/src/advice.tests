@@ -1,5 +1,7 @@
 import ./bandleader { Bandleader }
-import ./round { bitten, in_the_last_bar, overwhelmed, thinned }
+import ./round {
+  bitten, calling_for, in_the_last_bar, overwhelmed, silence, spooned_down, thinned, won,
+}
 
 test "the opening advice gives way to a warning, from 199 sparks to spare down to none" {
   round = bitten(:ghost)
@@ -62,4 +64,38 @@ test "the spoon's advice ends with the spare, which is never below 0, until the 
 
   expect advice(in_the_last_bar(:jalapeno, 95), has_spoon: true).text.ends_with("to spare: 690.")
   expect advice(in_the_last_bar(:jalapeno, 96), has_spoon: true).text.ends_with("touches is lost.")
+}
+
+test "an encore's advice names the call, and says when it's being met" {
+  var round = calling_for(won(:jalapeno), [0, 1])
+  expect advice(round).text == "The dancers call for: Big drum, Iron bell. Nobody else!"
+  silence(edit round, 2)
+  hold = "That's the call! Hold it for one bar."
+  expect advice(thinned(round, 400), has_leader: each(false, true)) == Advice { text: hold }
+  expect advice(round, has_spoon: true).text == "{hold} Sparks to spare: 690."
+}
+
+test "an encore has the warning and the spoon's spare, until yogurt ends it" {
+  round = calling_for(won(:ghost), [0])
+  expect not advice(thinned(round, 790)).is_warning and advice(thinned(round, 789)).is_warning
+  expect advice(round, has_spoon: true).text.ends_with("touches is lost. Sparks to spare: 410.")
+  expect advice(spooned_down(round, 589)).text.starts_with("The encore is over.")
+}
+
+test "answering call 4 for the whole band is no chorus, and the encore goes on" {
+  var round = won(:jalapeno)
+  round.start_encore(0)
+  var leader = Bandleader(round), heard = List<Text>()
+  while round.encore?.score != 4 {
+    round.tick(leader.play(round))
+    text = advice(round).text
+    expect not text.contains("That's everyone!") and not text.contains("Full chorus!")
+    if round.encore?.number() == 4 and heard.last() != text { heard.push(text) }
+  }
+
+  expect heard == ["The dancers call for the whole band!", "That's the call! Hold it for one bar."]
+  energy = round.band.alarms[0].energy
+  round.tick(none)
+  expect round.band.ringing_count() == 3 and round.band.alarms[0].energy == energy - 1
+  expect round.encore?.number() == 5 and advice(round).text.starts_with("The dancers call for: ")
 }

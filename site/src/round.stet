@@ -92,6 +92,8 @@ fn Round.is_short(self) -> Bool { @spark_count() < @sparks_needed() }
 // Whether just the players who are called for are ringing.
 pub fn Round.is_call_met(self) -> Bool { @encore?.is_met(@band.ringing()) else false }
 
+pub fn Round.is_encore_over(self) -> Bool { @encore?.is_over() else false }
+
 // Whether yogurt has left too few sparks to fill every ring. A bar that's under way may still be
 // finished, so the answer waits for that.
 pub fn Round.is_too_cool(self) -> Bool {

@@ -20,7 +20,7 @@ var pressed_point: Point? = none
 pub var has_spoon = false
 
 // How things stood when this round was won.
-pub data Win { ticks: Int, sparks: Int }
+pub data Win { ticks: Int, sparks: Int, is_leaders: Bool }
 
 pub var win: Win? = none
 
@@ -59,6 +59,16 @@ pub fn demonstrate() {
   bite()
   @leader = Bandleader(@round)
   @was_helped = true
+}
+
+pub fn start_encore() {
+  if not @is_under_way or not @round.offers_encore() { return }
+
+  @round.start_encore(Random.below(Int.max_value()))
+  if @win is some(win) and win.is_leaders {
+    @leader = Bandleader(@round)
+    @round.drop_ripple()
+  }
 }
 
 pub fn toggle_pause() { @is_paused = @round.is_bitten and not @is_paused }
@@ -113,11 +123,12 @@ fn tick() {
   @round.tick(hand)
   playback.band(@round, @readings)
   if @win is none and @round.band.is_in_chorus() { celebrate() }
+  if @round.is_encore_over() { dismiss_leader() }
 }
 
 fn celebrate() {
   (pepper, ticks) = (@round.pepper, @round.band.clock)
-  @win = Win { ticks, sparks: @round.spark_count() }
+  @win = Win { ticks, sparks: @round.spark_count(), is_leaders: @leader is not none }
   if not @was_helped { @saved_records.change(it => it.add(pepper, ticks)) }
   dismiss_leader()
   playback.effect(:cheer)

@@ -50,8 +50,10 @@ fn point_of(event: PointerEvent) -> Point {
 pub fn press(event: PointerEvent) {
   if not game.is_under_way or event.button != 0 or @grip is :pointer(_) { return }
 
-  // The canvas has the lips on it too, and a press there mustn't cost any sparks.
-  if game.has_spoon and not tongue.has(point_of(event)) { return }
+  // The canvas has the lips on it too, and a press there mustn't cost any sparks. Nor should the
+  // second half of a double click on Encore take that from the bandleader.
+  is_leaders_encore = game.leader is not none and game.round.encore is not none
+  if (game.has_spoon or is_leaders_encore) and not tongue.has(point_of(event)) { return }
 
   release()
   @grip = :pointer(event.id)

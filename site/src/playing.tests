@@ -1,5 +1,5 @@
 // What the page tests do with the tongue. Points are in the picture's units.
-import test_tabs { BrowserTab, TestColor, css, open_tab, wait }
+import test_tabs { BrowserTab, TestColor, becomes_true, css, open_tab, wait }
 import vectors { vec2 }
 import ./plane { Point }
 
@@ -81,3 +81,41 @@ pub fn spoon_onto(tab: BrowserTab, point: Point) {
   tab.pointer_down()
   tab.pointer_up()
 }
+
+// This is for the first tongue.
+pub fn crowd_every_ring(tab: BrowserTab) {
+  drag(tab, lower_flock, big_drum)
+  drag(tab, vec2(370.0, 480.0), vec2(215.0, 340.0))
+  drag(tab, vec2(490.0, 480.0), vec2(645.0, 340.0))
+}
+
+// An encore takes a while, which is quicker to paint in a few small frames.
+pub fn open_on_a_phone(pepper: Str) -> BrowserTab {
+  tab = open_game()
+  tab.resize(320, 568)
+  tab.set_frame_rate(4)
+  tab.click(pepper)
+  tab
+}
+
+pub fn wait_for_the_chorus(tab: BrowserTab) {
+  expect becomes_true(25s, () => tab.is_visible("Full chorus!"))
+}
+
+pub fn watch_a_win(pepper: Str) -> BrowserTab {
+  tab = open_on_a_phone(pepper)
+  tab.click("Show me")
+  wait_for_the_chorus(tab)
+  tab
+}
+
+pub fn win_the_first_tongue() -> BrowserTab {
+  tab = open_on_a_phone("Jalapeño")
+  tab.set_frame_rate(10)
+  bite(tab)
+  crowd_every_ring(tab)
+  wait_for_the_chorus(tab)
+  tab
+}
+
+pub fn scoreboard(tab: BrowserTab) -> Text { text_of(tab, ".scoreboard p") }

@@ -1,16 +1,11 @@
 section.banner {
-  position: absolute;
-  bottom: 83%;
-  left: 50%;
   display: flex;
   align-items: center;
   gap: 1.2em;
   width: max-content;
   max-width: 100%;
   padding: 0.6em 1em;
-  font-size: clamp(0.7rem, 2.4cqw, 1.2rem);
-  line-height: 1.25;
-  translate: -50% 0;
+  pointer-events: auto;
 }
 
 hgroup { gap: 0 }
@@ -24,4 +19,38 @@ button {
   flex: none;
   font-size: 1.05em;
   font-weight: 700;
+}
+
+.encore {
+  color: var(--midnight);
+  background: var(--marigold);
+}
+
+/* A phone has little room on the lips for two buttons, or for a sign under the scoreboard. */
+@container (width < 30rem) {
+  section.chorus,
+  section.banner:not(:first-child) {
+    gap: 0.5em;
+    padding: 0.15em 0.6em;
+  }
+
+  section.chorus { font-size: min(1em, 3.65cqw) }
+  .chorus h2 { font-size: 1.5em }
+
+  .chorus button {
+    padding-inline: 0.5em;
+    line-height: 1.1;
+  }
+
+  .chorus .primary {
+    flex: 0 1 min-content;
+    min-width: 7.6em;
+    white-space: normal;
+  }
+
+  .banner:not(:first-child) button {
+    height: 1.5rem;
+    min-height: 0;
+    padding-block: 0;
+  }
 }

@@ -1,7 +1,13 @@
 // The sign that hangs over the lips when a round is paused or over. It leaves the whole tongue in
 // view.
+import ../encore { Ending }
 import ../game
 import ../records { time_text }
+
+table headline(ending: Ending) -> Str {
+  :three_misses    => "Encore over"
+  :too_much_yogurt => "Too much yogurt"
+}
 
 pub view Banner() {
   live pepper = game.round.pepper
@@ -11,12 +17,27 @@ pub view Banner() {
       <h2>"Paused"</h2>
       <button class="primary" on.click={game.toggle_pause()}>"Carry on"</button>
     </section>
+  } else if game.round.encore is some(encore) {
+    if encore.stage is :over(ending) {
+      <section class="panel banner" aria-label="Result">
+        <hgroup>
+          <h2>{headline(ending)}</h2>
+          <p>"Score {encore.score}"</p>
+        </hgroup>
+        <button class="primary" on.click={game.serve(@pepper)}>"Try again"</button>
+      </section>
+    }
   } else if game.win is some(win) {
-    <section class="panel banner" aria-label="Result">
+    <section class="panel banner chorus" aria-label="Result">
       <hgroup>
         <h2>"Full chorus!"</h2>
         <p>"{time_text(@pepper, win.ticks)}, with {win.sparks.with_commas()} sparks"</p>
       </hgroup>
+      if game.round.offers_encore() {
+        <button class="encore" aria-keyshortcuts="E" on.click={game.start_encore()}>
+          "Encore"
+        </button>
+      }
       if game.was_helped {
         <button class="primary" on.click={game.serve(@pepper)}>"Your turn"</button>
       } else if @pepper.hotter() is some(next) {

@@ -1,7 +1,7 @@
 import test_tabs { BrowserTab, becomes_true, css, wait }
 import vectors { vec2 }
 import ../playing {
-  big_drum, bite, color_at, drag, lower_flock, open_game, spoon_onto, text_of, tongue,
+  big_drum, bite, color_at, crowd_every_ring, open_game, spoon_onto, text_of, tongue,
 }
 
 with test_tabs
@@ -9,12 +9,6 @@ with test_tabs
 // An unlit hem has dark gaps between its dots.
 fn is_hem_lit(tab: BrowserTab, x: F64) -> Bool {
   [190.0, 196.0, 202.0].all(y => color_at(tab, vec2(x, y)).r == 255)
-}
-
-fn crowd_every_ring(tab: BrowserTab) {
-  drag(tab, lower_flock, big_drum)
-  drag(tab, vec2(370.0, 480.0), vec2(215.0, 340.0))
-  drag(tab, vec2(490.0, 480.0), vec2(645.0, 340.0))
 }
 
 test "three drags win the first tongue, whose time is shown and kept" {

@@ -16,6 +16,19 @@ canvas {
 
 canvas:active { cursor: grabbing }
 
+/* The signs hang over the lips, and pile up from the teeth, so that they cover no ring. */
+.signs {
+  position: absolute;
+  inset: 0 0 83%;
+  display: flex;
+  flex-direction: column;
+  justify-content: flex-end;
+  align-items: center;
+  font-size: clamp(0.7rem, 2.4cqw, 1.2rem);
+  line-height: 1.25;
+  pointer-events: none;
+}
+
 .bite {
   position: absolute;
   display: grid;

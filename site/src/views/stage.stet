@@ -6,6 +6,7 @@ import ../paint/easel { Easel }
 import ../tongue { picture_height, picture_width }
 import ./banner { Banner }
 import ./chili { Chili }
+import ./scoreboard { Scoreboard }
 
 // A hidden tab gets no frames, so a long gap counts as a short one.
 const longest_frame_seconds = 0.25
@@ -28,7 +29,12 @@ pub view Stage() {
       on.mount={await animate(element)}
     ></canvas>
     if not game.round.is_bitten { <BiteButton/> }
-    <Banner/>
+    <div class="signs">
+      if game.round.encore is some(encore) and not encore.is_over() {
+        <Scoreboard encore={encore}/>
+      }
+      <Banner/>
+    </div>
   </div>
 }
 

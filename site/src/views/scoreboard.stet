@@ -1,0 +1,15 @@
+// How an encore stands. It hangs on the upper lip, so it's in view whenever the tongue is.
+import ../encore { Encore, last_miss }
+
+pub view Scoreboard(encore: Encore) {
+  beats = encore.beats_left()
+
+  <section class="panel scoreboard" aria-label="Encore so far">
+    <p>"Call " <b>{encore.number()}</b></p>
+    <p class="beats">
+      <b>{beats}</b> if beats == 1 { " beat left" } else { " beats left" }
+    </p>
+    <p>"Score " <b>{encore.score}</b></p>
+    <p>"Misses " <b>"{encore.misses}/{last_miss}"</b></p>
+  </section>
+}

@@ -88,5 +88,9 @@ class Tags(unittest.TestCase):
             }
             self.assertEqual(names, {GHOST_BAND})
 
+    def test_a_numb_ring_gives_its_name(self):
+        for rounds in self.rounds.values():
+            self.assertEqual(words(rounds["Cayenne"]["running"][-1][3]), "Tin whistle · Numb")
+
 
 unittest.main()

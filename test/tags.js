@@ -1,6 +1,6 @@
-// tag_layout.py puts this in the built page. It has the bandleader play every tongue, with a pause
-// after each frame, and sends back each different set of tags that was drawn, in the screen's pixels.
-// It judges nothing.
+// tag_layout.py puts this in the built page. It has the bandleader play every tongue, and then leaves
+// an encore to itself, with a pause after each frame. It sends back each different set of tags that
+// was drawn, in the screen's pixels, and judges nothing.
 let now = 0
 let waitingForFrame = new Map()
 let requestCount = 0
@@ -54,20 +54,33 @@ async function click(selector) {
 
 async function nextTags() {
   await frame()
-  return JSON.stringify(patches.filter(({ lines }) => lines[0] && !/^Bandleader/.test(lines[0].text)))
+  const isTag = ({ lines }) => lines.length > 0 && !/^(Bandleader|Join|Stop|\d+$)/.test(lines[0].text)
+  return JSON.stringify(patches.filter(isTag))
 }
 
-// It ends in the chorus, when the tags give the players' names.
+function takeOver() {
+  for (const type of ["keydown", "keyup"]) {
+    document.querySelector("#tongue").dispatchEvent(new KeyboardEvent(type, { key: " " }))
+  }
+}
+
 async function watchRound(pepper) {
   const [running, paused] = [new Set(), new Set()]
-  pepper.click()
-  document.querySelector(".toolbar .primary").click()
-  do {
+  async function watchFrame() {
     running.add(await nextTags())
     await click("[aria-label=Pause]")
     paused.add(await nextTags())
     await click("[aria-label=Resume]")
-  } while (!document.querySelector("[aria-label=Result]"))
+  }
+
+  pepper.click()
+  await click(".toolbar .primary")
+  while (!document.querySelector(".encore")) await watchFrame()
+
+  // Six seconds is long enough for every touchy ring to go numb.
+  await click(".encore")
+  takeOver()
+  for (let i = 0; i < 24; i++) await watchFrame()
 
   const parsed = seen => [...seen].map(tags => JSON.parse(tags))
   return { running: parsed(running), paused: parsed(paused) }

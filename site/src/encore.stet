@@ -44,6 +44,11 @@ pub fn Encore.ticks_left(self) -> Int { beats_allowed(@number()) * ticks_per_bea
 
 pub fn Encore.beats_left(self) -> Int { @ticks_left().ceil_div(ticks_per_beat) }
 
+// Whether the open call, if there is one, is for the player in this seat.
+pub fn Encore.calls_for(self, seat: Int) -> Bool? {
+  if @stage == :calling { @called[seat] } else { none }
+}
+
 pub fn Encore.is_met(self, ringing: [Bool]) -> Bool { @stage == :calling and ringing == @called }
 
 // Lets the tick that ends at `now` pass. `rang` is who rang all through it.

@@ -6,7 +6,22 @@ import ./round { Round }
 
 pub type Status = waiting | ready | playing | fading | numb | resting
 
-pub data Reading { seat: Seat, alarm: Alarm, crowd: Int, is_in_chorus: Bool = false }
+// What a call asks of one player.
+pub table Cue | words: Str | is_called: Bool {
+  join        | "Join"     | true
+  play_on     | "Play on"  | true
+  stop        | "Stop"     | false
+  stay_out    | "Stay out" | false
+}
+
+pub data Reading {
+  seat: Seat,
+  alarm: Alarm,
+  crowd: Int,
+  is_in_chorus: Bool = false,
+  // This is none unless a call is open.
+  is_called: Bool? = none,
+}
 
 pub fn readings(round: Round) -> List<Reading> {
   claim result.size == round.seats.size
@@ -15,12 +30,19 @@ pub fn readings(round: Round) -> List<Reading> {
       and reading.alarm == round.band.alarms[i]
       and reading.crowd == round.flock.count_in(round.seats[i].ring())
       and reading.is_in_chorus == round.band.is_in_chorus()
+      and reading.is_called == round.encore?.calls_for(i)
   }
 
   crowds = round.crowds()
   is_in_chorus = round.band.is_in_chorus()
   List.filled_by(crowds.size, i => {
-    Reading { seat: round.seats[i], alarm: round.band.alarms[i], crowd: crowds[i], is_in_chorus }
+    Reading {
+      seat: round.seats[i],
+      alarm: round.band.alarms[i],
+      crowd: crowds[i],
+      is_in_chorus,
+      is_called: round.encore?.calls_for(i),
+    }
   })
 }
 
@@ -34,6 +56,19 @@ pub fn Reading.status(self) -> Status {
 }
 
 pub fn Reading.is_ringing(self) -> Bool { @alarm.phase == :ringing }
+
+pub fn Reading.cue(self) -> Cue? {
+  claim result?.is_called == @is_called
+  claim (result == :join) == (@is_called == true and @alarm.phase != :ringing)
+  claim (result == :stop) == (@is_called == false and @alarm.phase == :ringing)
+
+  match (try @is_called, @is_ringing()) {
+    (true, false) => :join
+    (true, true) => :play_on
+    (false, true) => :stop
+    (false, false) => :stay_out
+  }
+}
 
 // How much of its color and its loudness it has, from 0 to 1.
 pub fn Reading.strength(self) -> F64 {

@@ -1,3 +1,5 @@
+import ./round { calling_for, silence, spooned_down, won }
+
 const seat = Seat { player: :chimes, x: 400, y: 400, need: 60, stamina: 8 }
 
 // The alarm has rung for this many beats, and now has this crowd.
@@ -37,4 +39,12 @@ test "a numb alarm's tag gives its name, and so does every tag during a pause" {
   expect Reading { seat, alarm: Alarm(60, 8), crowd: 15 }.tag(is_paused: true)
     == "Chimes\n15 / 60\n8 beats"
   expect Reading { ..after_ringing(2), is_in_chorus: true }.tag(is_paused: true) == "Chimes"
+}
+
+test "a call tells each player whether to join, play on, stop or stay out" {
+  var round = calling_for(won(:cayenne), [0, 1])
+  for index in [1, 2] { silence(edit round, index) }
+  expect readings(round).filter_map(Reading.cue) == [:play_on, :join, :stay_out, :stop]
+  expect readings(spooned_down(round, 379)).all(reading => reading.cue() is none)
+  expect readings(won(:cayenne)).all(reading => reading.cue() is none)
 }

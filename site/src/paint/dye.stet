@@ -15,6 +15,7 @@ pub const cream = dye(0xfff4dc)
 pub const chili = dye(0xff2e1c)
 pub const hibiscus = dye(0xd81e5b)
 pub const plum = dye(0x3d0a2e)
+pub const lime = dye(0x5ee08a)
 pub const water = dye(0x4fc8ff)
 
 pub fn Dye.mix(self, other: Dye, share: F64) -> Dye {

@@ -8,6 +8,7 @@ import ../reading { Reading, readings }
 import ../ripple { reach }
 import ../round { Round }
 import ../tongue { picture_height, picture_width }
+import ./cues
 import ./dance
 import ./drawing { Pen, label, offscreen, was_wiped, watch_for_wipe }
 import ./dye { cream, hibiscus }
@@ -77,8 +78,12 @@ pub fn Easel.paint(edit self, round: Round, progress: F64, cursor: Cursor, is_pa
   @embers.draw(@pen, round.flock.sparks, progress)
   for dollop in round.dollops { remedies.yogurt(@pen, dollop) }
   if ripple is some(center) { waves.outline(@pen, center, 1.0) }
+  for reading in alarms { cues.draw_mark(@pen, reading) }
   for reading in alarms { rings.draw_tag(@pen, reading, @tag_size, is_paused) }
-  @paint_cursor(round, cursor, ripple)
+  for reading in alarms { cues.draw_word(@pen, reading, @tag_size) }
+
+  // A pause is for reading the tags, so nothing hovers over them.
+  if not is_paused { @paint_cursor(round, cursor, ripple) }
 }
 
 fn Easel.paint_cursor(self, round: Round, cursor: Cursor, ripple: Point?) {

@@ -54,3 +54,34 @@ li {
 }
 
 .gauge span { background: var(--tone) }
+
+.gauge:has(+ .cue) { grid-column: 2 }
+
+.cue {
+  display: flex;
+  justify-content: center;
+  align-items: center;
+  gap: 0.25em;
+  width: 6.6em;
+  border-radius: 1em;
+  font-size: 0.75rem;
+  font-weight: 700;
+}
+
+/* A row is no taller for its cue, so nothing jumps between calls. */
+li:has(.cue) { line-height: 1.2 }
+li:has(.cue) .caption { text-align: center }
+
+.cue :global(svg) {
+  width: 1em;
+  height: 1em;
+}
+
+.join { background: #5ee08a }
+.play_on { background: #ffe4a6 }
+.stay_out { color: var(--ash) }
+
+.stop {
+  color: white;
+  background: var(--chili);
+}

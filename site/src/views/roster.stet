@@ -2,12 +2,19 @@
 import icons { Drawing, Icon }
 import ../game
 import ../player { Family }
-import ../reading { Reading }
+import ../reading { Cue, Reading }
 
 table icon(family: Family) -> Drawing {
   :bell    => icons.bell
   :drum    => icons.drum
   :whistle => icons.wind
+}
+
+table mark(cue: Cue) -> Drawing {
+  :join     => icons.plus
+  :play_on  => icons.check
+  :stop     => icons.hand
+  :stay_out => icons.ban
 }
 
 pub view Roster() {
@@ -34,5 +41,8 @@ view Member(reading: Reading) {
     <b>{reading.seat.player.title}</b>
     <span class="caption">{reading.caption()}</span>
     <span class="gauge"><span style.width="{(reading.gauge() * 100.0).round()}%"></span></span>
+    if reading.cue() is some(cue) {
+      <span class="cue {cue.name}"><Icon name={mark(cue)}/>{cue.words}</span>
+    }
   </li>
 }

@@ -8,6 +8,7 @@
   --marigold: #ffb012;
   --cream: #fff4dc;
   --chili: #d81f0f;
+  --lime: #5ee08a;
   --ash: #626b96;
   --font-heading: "Cooper Black", Rockwell, "Roboto Slab", "DejaVu Serif", Georgia, serif;
 }

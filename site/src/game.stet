@@ -1,6 +1,7 @@
 // The round that's being played, and the clock that drives it.
 import storage
 import ./bandleader { Bandleader }
+import ./encore { Encore }
 import ./music/playback
 import ./pepper { Pepper }
 import ./plane { Point }
@@ -34,7 +35,7 @@ pub var is_help_open = false
 
 live saved_records = storage.slot("records", Records {})
 
-pub live best_times = @saved_records.value
+pub live bests = @saved_records.value
 pub live is_under_way = @round.is_bitten and not @is_paused and not @is_help_open
 pub live readings = reading.readings(@round)
 
@@ -123,7 +124,16 @@ fn tick() {
   @round.tick(hand)
   playback.band(@round, @readings)
   if @win is none and @round.band.is_in_chorus() { celebrate() }
+  if @round.encore is some(encore) and encore.verdict?.tick == @round.band.clock { settle(encore) }
   if @round.is_encore_over() { dismiss_leader() }
+}
+
+// A call has just been answered or missed.
+fn settle(encore: Encore) {
+  (pepper, score) = (@round.pepper, encore.score)
+  if not @was_helped and score > @bests.best_score(pepper) {
+    @saved_records.change(it => it.add_score(pepper, score))
+  }
 }
 
 fn celebrate() {

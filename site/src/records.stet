@@ -1,11 +1,12 @@
-// The quickest full chorus with each pepper.
+// The quickest full chorus with each pepper, and its best encore.
 import json { Json }
 import ./pepper { Pepper }
 
 type Ticks = Int where it >= 0
+type Score = Int where it >= 0
 
 // The keys are the peppers' names.
-pub data Records { best_ticks: Map<Text, Ticks> = Map() }
+pub data Records { best_ticks: Map<Text, Ticks> = Map(), best_scores: Map<Text, Score> = Map() }
 pub Records is Json
 
 pub fn Records.best(self, pepper: Pepper) -> Int? { Int(try @best_ticks.get(pepper.name)) }
@@ -14,8 +15,22 @@ pub fn Records.add(edit self, pepper: Pepper, ticks: Int) {
   require ticks >= 0
   claim @best(pepper) == min(ticks, (old @best(pepper)) else ticks)
   claim every other: Pepper { other == pepper or @best(other) == old @best(other) }
+  claim identical(@best_scores, old @best_scores)
 
   @best_ticks[pepper.name] = min(ticks, @best(pepper) else ticks)
+}
+
+pub fn Records.best_score(self, pepper: Pepper) -> Int { @best_scores.get(pepper.name) else 0 }
+
+pub fn Records.add_score(edit self, pepper: Pepper, score: Int) {
+  claim @best_score(pepper) == max(score, old @best_score(pepper))
+  claim every other: Pepper {
+    other == pepper or @best_score(other) == old @best_score(other)
+  }
+
+  claim identical(@best_ticks, old @best_ticks)
+
+  if score > @best_score(pepper) { @best_scores[pepper.name] = score }
 }
 
 pub fn time_text(pepper: Pepper, ticks: Int) -> Text {

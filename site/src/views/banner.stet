@@ -22,7 +22,7 @@ pub view Banner() {
       <section class="panel banner" aria-label="Result">
         <hgroup>
           <h2>{headline(ending)}</h2>
-          <p>"Score {encore.score}"</p>
+          <p>"Score {encore.score}, best {game.bests.best_score(@pepper)}"</p>
         </hgroup>
         <button class="primary" on.click={game.serve(@pepper)}>"Try again"</button>
       </section>

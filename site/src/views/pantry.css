@@ -35,7 +35,8 @@ small {
   color: inherit;
 }
 
-.best {
+.best,
+.best-encore {
   grid-area: 1 / 3 / 3;
   padding: 0.2rem 0.45rem;
   border-radius: 1rem;
@@ -43,4 +44,16 @@ small {
   background: var(--marigold);
   font-size: 0.75rem;
   font-weight: 700;
+}
+
+.best:has(+ .best-encore),
+.best-encore {
+  grid-row: 1;
+  padding: 0.1rem 0.35rem;
+  text-align: center;
+}
+
+.best-encore {
+  grid-row: 2;
+  background: var(--lime);
 }

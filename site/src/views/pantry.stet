@@ -16,19 +16,22 @@ pub view Pantry() {
 
   <nav class="panel pantry" aria-label="Peppers">
     for pepper in Pepper.all {
-      best = game.best_times.best(pepper).map(ticks => time_text(pepper, ticks))
+      best = game.bests.best(pepper).map(ticks => time_text(pepper, ticks))
+      score = game.bests.best_score(pepper)
+      encore_tip: Text = if score > 0 { ". Your best encore: {score}" } else { "" }
 
       <button
         class="plain"
         aria-label={pepper.title}
         aria-pressed={pepper == @chosen}
-        data-tip={best.map(time => "Your quickest full chorus: {time}")}
+        data-tip={best.map(time => "Your quickest full chorus: {time}{encore_tip}")}
         on.click={if pepper != @chosen { choose(pepper) }}
       >
         <Chili pepper={pepper}/>
         <b>{pepper.title}</b>
         <small>"{tune_for(pepper).style} for {pepper.seats().size}"</small>
         if best is some(time) { <span class="best">{time}</span> }
+        if score > 0 { <span class="best-encore">"Encore {score}"</span> }
       </button>
     }
   </nav>

@@ -27,3 +27,22 @@ test "every tooltip is on a button, where a keyboard can reach it" {
     tab.click(button)
   }
 }
+
+test "a best encore is shown with the best time, and fits beside any pepper" {
+  set_time_limit(120s)
+  tab = open_game()
+  bests = `{"jalapeno":288,"piri_piri":4560,"scotch_bonnet":4800}`
+  scores = `{"jalapeno":3,"piri_piri":12,"scotch_bonnet":20}`
+  tab.store(:local, "records", `{"best_ticks":` + bests + `,"best_scores":` + scores + "}")
+  tab.press("tab")
+  wait(500ms)
+  expect tab.texts(css(".best, .best-encore"))
+    == ["7.2 s", "Encore 3", "100.0 s", "Encore 12", "100.0 s", "Encore 20"]
+  expect tab.texts(role(:tooltip)) == ["Your quickest full chorus: 7.2 s. Your best encore: 3"]
+  for width in [320, 500, 1280] {
+    tab.resize(width, 800)
+    for row in 1..=6 {
+      expect not tab.overflows_horizontally(css(".pantry button:nth-child({row})"))
+    }
+  }
+}

@@ -77,7 +77,7 @@ li:has(.cue) .caption { text-align: center }
   height: 1em;
 }
 
-.join { background: #5ee08a }
+.join { background: var(--lime) }
 .play_on { background: #ffe4a6 }
 .stay_out { color: var(--ash) }
 

@@ -62,7 +62,7 @@ test "silence misses three calls, however long the pauses, and then nothing scor
   expect not tab.is_visible(css(".banner"))
   wait(1s)
   tab.press("e")
-  expect text_of(tab, ".banner :is(h2, p), .scoreboard") == "Encore over | Score 0"
+  expect text_of(tab, ".banner :is(h2, p), .scoreboard") == "Encore over | Score 0, best 0"
   tab.click("Try again")
   expect tab.is_visible("Take a bite") and not tab.is_visible(css(".banner"))
 }

@@ -54,7 +54,7 @@ async function click(selector) {
 
 async function nextTags() {
   await frame()
-  const isTag = ({ lines }) => lines.length > 0 && !/^(Bandleader|Join|Stop|\d+$)/.test(lines[0].text)
+  const isTag = ({ lines }) => lines.length > 0 && !/^(Bandleader|Join|Stop|Bravo|\d+$)/.test(lines[0].text)
   return JSON.stringify(patches.filter(isTag))
 }
 

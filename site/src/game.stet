@@ -130,6 +130,7 @@ fn tick() {
 
 // A call has just been answered or missed.
 fn settle(encore: Encore) {
+  playback.effect(if encore.verdict?.is_answer == true { :bravo } else { :groan })
   (pepper, score) = (@round.pepper, encore.score)
   if not @was_helped and score > @bests.best_score(pepper) {
     @saved_records.change(it => it.add_score(pepper, score))

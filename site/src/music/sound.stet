@@ -6,7 +6,7 @@ import ../reading { Reading }
 import ../tongue
 import ./songbook { tune_for }
 
-pub type Voice = band(Player) | pulse | crunch | gulp | plop | cheer
+pub type Voice = band(Player) | pulse | crunch | gulp | plop | cheer | bravo | groan
 
 // `pan` goes from -1 on the left to 1 on the right. `seconds` only matters to a voice that's blown.
 pub data Sound {

@@ -35,6 +35,15 @@ pub fn layers(voice: Voice) -> List<Layer> {
       Layer { wave: :noise, ratio: 26.0, volume: 0.4, decay: 2.6 },
       Layer { wave: :triangle, ratio: 4.0, volume: 0.2, decay: 1.2, bend: 0.5 },
     ]
+    :bravo => [
+      Layer { wave: :noise, ratio: 12.0, volume: 0.5, decay: 0.35 },
+      Layer { wave: :triangle, ratio: 4.0, volume: 0.25, decay: 0.7, bend: 0.75 },
+      Layer { wave: :triangle, ratio: 6.0, volume: 0.15, decay: 0.9, bend: 0.67 },
+    ]
+    :groan => [
+      Layer { wave: :square, ratio: 0.4, volume: 0.12, decay: 1.6, bend: 2.0 },
+      Layer { wave: :triangle, ratio: 0.42, volume: 0.4, decay: 1.6, bend: 2.0, trill: 7.0 },
+    ]
   }
 }
 

@@ -46,7 +46,7 @@ pub fn petals(pen: Pen, center: Point, time: F64) {
   }
 }
 
-fn petal(pen: Pen, size: F64) {
+pub fn petal(pen: Pen, size: F64) {
   pen.move_to(-size, 0)
   pen.quadratic_curve_to(0, -size * 0.8, size, 0)
   pen.quadratic_curve_to(0, size * 0.8, -size, 0)

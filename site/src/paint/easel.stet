@@ -13,6 +13,7 @@ import ./dance
 import ./drawing { Pen, label, offscreen, was_wiped, watch_for_wipe }
 import ./dye { cream, hibiscus }
 import ./embers { Embers }
+import ./flourish
 import ./mouth
 import ./remedies
 import ./rings
@@ -83,7 +84,9 @@ pub fn Easel.paint(edit self, round: Round, progress: F64, cursor: Cursor, is_pa
   for reading in alarms { cues.draw_word(@pen, reading, @tag_size) }
 
   // A pause is for reading the tags, so nothing hovers over them.
-  if not is_paused { @paint_cursor(round, cursor, ripple) }
+  if is_paused { return }
+  if round.encore?.verdict is some(verdict) { flourish.draw_word(@pen, verdict, time, @tag_size) }
+  @paint_cursor(round, cursor, ripple)
 }
 
 fn Easel.paint_cursor(self, round: Round, cursor: Cursor, ripple: Point?) {
@@ -118,7 +121,8 @@ fn Easel.paint_cloth(edit self, ripple: Point?, time: F64) {
 }
 
 fn Easel.paint_dance(self, round: Round, alarms: [Reading], time: F64) {
-  mouth.light_hem(@pen, F64(round.band.together) / F64(ticks_per_bar))
+  held = round.encore?.held else round.band.together
+  mouth.light_hem(@pen, F64(held) / F64(ticks_per_bar))
   if Window.matches_media("(prefers-reduced-motion: reduce)") { return }
 
   mouth.on_cloth(@pen, () => {
@@ -126,5 +130,7 @@ fn Easel.paint_dance(self, round: Round, alarms: [Reading], time: F64) {
       if reading.is_in_chorus { dance.petals(@pen, reading.seat.ring().center, time) }
       dance.echoes(@pen, round, reading, time)
     }
+
+    if round.encore?.verdict is some(verdict) { flourish.draw(@pen, verdict, time) }
   })
 }

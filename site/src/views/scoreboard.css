@@ -5,6 +5,7 @@ section.scoreboard {
   padding: 0.1em 0.8em;
   box-shadow: none;
   white-space: nowrap;
+  scroll-margin-top: 0.5rem;
 }
 
 b { font-size: 1.2em }

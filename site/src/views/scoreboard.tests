@@ -140,3 +140,14 @@ test "the scoreboard and the signs are in view with the whole tongue, and cover 
   expect misfits(tab, ".scoreboard") == [] and misfits(tab, ".banner") == []
   expect not tab.bounding_box(css(".banner")).overlaps(tab.bounding_box(css(".scoreboard")))
 }
+
+test "an encore brings its scoreboard into view on a phone that has been scrolled" {
+  set_time_limit(120s)
+  tab = watch_a_win("Jalapeño")
+  tab.scroll_by("Water", 0.0, 200.0)
+  wait(500ms)
+  expect tab.bounding_box(tongue).y < -100.0
+  tab.press("e")
+  wait(500ms)
+  expect is_on_the_lips(tab, ".scoreboard", 320)
+}

@@ -59,3 +59,14 @@ test "starting over ends a pause, and puts the spoon back" {
   tab.click("Take a bite")
   expect tab.is_enabled("Yogurt") and tab.attribute("Yogurt", "aria-pressed") == "false"
 }
+
+test "the help explains the encore and lists its key, and a phone can reach the end of it" {
+  set_time_limit(120s)
+  tab = open_game()
+  tab.resize(320, 568)
+  tab.press("?")
+  expect text_of(tab, ".help p").contains("Encore. After a full chorus, the dancers call the tune.")
+  expect text_of(tab, ".help dl").contains("Encore E")
+  tab.click("Got it")
+  expect not tab.is_visible(role(:dialog))
+}

@@ -9,6 +9,7 @@ pub view Help(on.close) {
     <p>
       <b>"Herd. "</b>
       "Press and drag to carry sparks along in a ripple. A quick slash cuts through them instead. "
+      "The number by your hand is how many sparks are in its circle. "
       "On a keyboard, steer with the arrows and hold Space to press."
     </p>
     <p>
@@ -24,6 +25,13 @@ pub view Help(on.close) {
       <b>"Cool off. "</b>
       "Water flings the sparks everywhere. Yogurt on the middle of a ring refreshes it at once, "
       "but every spark that it touches as it soaks in is gone for good."
+    </p>
+    <p>
+      <b>"Encore. "</b>
+      "After a full chorus, the dancers call the tune. To score, keep just the rings with a green hoop "
+      "going for a bar, and those that are struck through silent, before the beats run out. "
+      "Each call allows fewer beats, and every fourth is for everyone. "
+      "Three misses end the encore, and so does too much yogurt."
     </p>
     <shortcuts.Sheet commands={commands.all}/>
     <button class="primary" on.click={on.close()}>"Got it"</button>

@@ -22,14 +22,19 @@ pub spec fn ticks_allowed(number: Int) -> Int {
   24 * if number <= 18 { 63 - 3 * number } else { 8 }
 }
 
+pub spec fn is_allowed(call: [Bool], number: Int, seats: [Seat], last: [Bool]) -> Bool {
+  call.size == seats.size
+    and if number % 4 == 0 {
+      every is_called in call { is_called }
+    } else {
+      touchy = range_list(0, seats.size).count(i => call[i] and seats[i].is_touchy())
+      call.has(true) and call.has(false) and call != last and touchy <= 2
+    }
+}
+
 // Every call that the rules allow is as likely as any other.
 pub fn draw(number: Int, seats: [Seat], last: [Bool], edit rng: Rng) -> List<Bool> {
-  claim result.size == seats.size
-  claim if number % 4 == 0 {
-    every is_called in result { is_called }
-  } else {
-    result.has(true) and result.has(false) and result != last and touchy_count(result, seats) <= 2
-  }
+  claim is_allowed(result, number, seats, last)
 
   if number % calls_per_whole_band == 0 { return List.filled(seats.size, true) }
 

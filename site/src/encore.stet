@@ -95,6 +95,14 @@ pub fn Encore.go_on(edit self, seats: [Seat], ringing: [Bool], is_on_beat: Bool,
     (@stage == :calling) == is_on_beat and @waited == 0 and @held == 0
   }
 
+  claim if before.stage == :between_calls and @stage == :calling {
+    call.is_allowed(@called, before.score + before.misses + 1, seats, before.called)
+  }
+
+  claim if @stage is :over(ending) and not before.is_over() {
+    (ending == :too_much_yogurt) == is_short
+  }
+
   if @is_over() { return }
 
   if is_short and not @is_met(ringing) {

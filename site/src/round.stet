@@ -57,6 +57,7 @@ pub type Round {
   }
   // An encore is never a chorus, so it can't be won, or lead to another.
   claim @band.is_encore == (@encore is not none)
+  claim @is_bitten or @encore is none
   claim every pub method {
     if old @encore is not none { @encore is not none }
   }
@@ -185,11 +186,13 @@ pub fn Round.tick(edit self, hand: Point?) {
   // The band gets one tick, with the sparks that are left in each ring, and nothing else.
   claim @band == ticked_band(old @band, @crowds())
 
-  // An encore hears who really rang during this tick, and hears it once.
+  // An encore hears who really rang during this tick, once, and then goes on from how things stand.
   claim if old @encore is some(was) {
     @encore is some(encore)
-      and encore.score == heard(was, old @band).score
-      and encore.misses == heard(was, old @band).misses
+      and identical(encore, ticked_encore(was, old @band, self))
+      and encore.is_over() == (was.is_over() or encore.misses == 3 or @is_too_cool())
+  } else {
+    @encore is none
   }
 
   if edit @encore is some(encore) { encore.listen(@band.ringing(), @band.clock + 1) }
@@ -221,9 +224,11 @@ fn ticked_band(start: Band, crowds: [Int]) -> Band {
 }
 
 // Only a claim calls this.
-fn heard(start: Encore, band: Band) -> Encore {
+fn ticked_encore(start: Encore, before: Band, after: Round) -> Encore {
   var encore = start
-  encore.listen(band.ringing(), band.clock + 1)
+  encore.listen(before.ringing(), after.band.clock)
+  is_short = after.spark_count() < after.seats.sum(seat => seat.need)
+  encore.go_on(after.seats, after.band.ringing(), after.band.clock % 24 == 0, is_short)
   encore
 }
 
@@ -268,6 +273,17 @@ pub fn Round.spoon_yogurt(edit self, center: Point) {
     } else {
       @band.alarms[i] == (old @band).alarms[i]
     }
+  }
+
+  // It can end an encore, but it scores nothing, and leaves an open call as it is.
+  claim if old @encore is some(was) {
+    @encore is some(encore)
+      and encore.score == was.score
+      and encore.misses == was.misses
+      and encore.is_over() == (was.is_over() or was.misses == 3 or @is_too_cool())
+      and (was.stage != :calling or encore.is_over() or identical(encore, was))
+  } else {
+    @encore is none
   }
 
   circle = Circle { center, radius: dollop_radius }

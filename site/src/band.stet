@@ -80,11 +80,17 @@ fn ticked(start: Alarm, crowd: Int, is_beat: Bool) -> Alarm {
   alarm
 }
 
-pub fn Band.refresh(edit self, index: Int) {
-  require 0 <= index < @alarms.size
-  claim @alarms.size == old @alarms.size and @alarms[index].is_fresh()
+// `chosen` has a Bool for each alarm.
+pub fn Band.refresh(edit self, chosen: [Bool]) {
+  require chosen.size == @alarms.size
+  claim @alarms.size == old @alarms.size
+  claim every i, alarm in @alarms {
+    if chosen[i] { alarm.is_fresh() } else { alarm == (old @alarms)[i] }
+  }
 
-  @alarms[index].refresh()
+  for i, edit alarm in @alarms {
+    if chosen[i] { alarm.refresh() }
+  }
 }
 
 pub fn Band.start_encore(edit self) {

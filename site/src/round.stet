@@ -289,23 +289,14 @@ pub fn Round.spoon_yogurt(edit self, center: Point) {
   circle = Circle { center, radius: dollop_radius }
   @dollops.push(Dollop { circle })
   @quench([circle])
-  for i, seat in @seats {
-    // The prover can do without these, but only by a long search.
-    invariant every j, alarm in @band.alarms {
-      (alarm.phase == :ringing) == ((old @band).alarms[j].phase == :ringing)
-    }
 
-    invariant every j, alarm in @band.alarms {
-      if j < i and circle.has(@seats[j].ring().center) {
-        alarm.is_fresh()
-      } else {
-        alarm == (old @band).alarms[j]
-      }
-    }
-
-    if circle.has(seat.ring().center) { @band.refresh(i) }
-  }
-
+  // The prover can do without these, but only by a long search.
+  prove @flock.sparks.size == old @flock.sparks.size - old @flock.count_in(spoonful)
+  prove identical(
+    @flock.sparks,
+    (old @flock).sparks.filter(spark => not spoonful.has(spark.position)),
+  )
+  @band.refresh(@seats.map(seat => circle.has(seat.ring().center)))
   @go_on_with_encore()
 }
 

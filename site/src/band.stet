@@ -88,6 +88,10 @@ pub fn Band.refresh(edit self, chosen: [Bool]) {
     if chosen[i] { alarm.is_fresh() } else { alarm == (old @alarms)[i] }
   }
 
+  claim every i, alarm in @alarms {
+    (alarm.phase == :ringing) == ((old @alarms)[i].phase == :ringing)
+  }
+
   for i, edit alarm in @alarms {
     if chosen[i] { alarm.refresh() }
   }

@@ -137,7 +137,6 @@ pub fn after_hearing(start: Encore, heard: [List<Bool>]) -> Encore {
   for tick, rang in heard {
     spec had_bar = any end in 96..=min(tick, time) { is_bar(heard, end, start.called) }
 
-    invariant encore.called == start.called
     invariant encore.score == start.score + if had_bar { 1 } else { 0 }
     invariant encore.misses == start.misses + if not had_bar and tick >= time { 1 } else { 0 }
     invariant (encore.stage == :calling) == (not had_bar and tick < time)

@@ -151,3 +151,18 @@ test "an encore brings its scoreboard into view on a phone that has been scrolle
   wait(500ms)
   expect is_on_the_lips(tab, ".scoreboard", 320)
 }
+
+test "each encore draws its calls afresh" {
+  set_time_limit(120s)
+  tab = open_on_a_phone("Piri-piri")
+  var first_calls = Set<Text>()
+  for _ in 0..3 {
+    tab.click("Show me")
+    wait_for_the_chorus(tab)
+    tab.press("e")
+    wait(750ms)
+    first_calls.add(text_of(tab, ".cue"))
+  }
+
+  expect first_calls.size > 1
+}

@@ -2,13 +2,15 @@
 
 A game in a web page. One bite spills a thousand sparks across a wax-print tongue. Herd them into
 the marigold rings, each of which adds a bell, a drum or a whistle to a dance tune, and keep the
-whole band going for a bar. There are six peppers, each with its own cloth and tune.
+whole band going for a bar. Then play an encore, in which the dancers call the tune. There are six
+peppers, each with its own cloth and tune.
 
-    stet run --watch                         # serves the page
-    stet test                                # needs Node 22.15 or later, and Chromium
-    stet test --scripts                      # checks the built page too, which needs Python 3.10
+    stet run --watch                           # serves the page
+    stet test                                  # needs Node 22.15 or later, and Chromium
+    stet test --scripts                        # checks the built page too, which needs Python 3.10
     stet prove
-    stet run --release slow/every_gulp.stet  # takes about three minutes
+    stet run --release slow/every_gulp.stet    # takes about three minutes
+    stet run --release slow/many_encores.stet  # takes about five
 
 It's written in Stet, whose pages are experimental. It has only been tried in Chromium.
 
@@ -18,7 +20,7 @@ It's written in Stet, whose pages are experimental. It has only been tried in Ch
   steer with the arrows and hold Space.
 - A ring's tag shows the sparks that it has and needs, and then the beats that it has left. **Spiky
   rings are touchy,** so park a herd beside each, and sweep those in last.
-- The number over the hand's circle is how many sparks are inside it.
+- The number by the hand's circle is how many sparks are inside it.
 - A numb ring recovers after four beats without its crowd, which needn't be in a row. Its tag gives
   its name until then, and so does every tag during a pause.
 - **Water** (W) flings every spark across the tongue. **Yogurt** (Y) on the middle of a ring refreshes
@@ -35,12 +37,14 @@ It's written in Stet, whose pages are experimental. It has only been tried in Ch
   rules apply again.
 - The dancers call for some of the band. A call is answered, and scores one, when just those players
   have rung for one unbroken bar since it was made. A numb player is silent.
+- A ring that's called has a green hoop, and any other is struck through. One that has to change
+  says "Join" or "Stop". The band's list says the same, and the score hangs on the upper lip.
 - Every fourth call is for everyone. The others are drawn afresh: at least one player, not everyone,
   two touchy ones at most, and never the same as the call before.
 - Each call comes on the first beat that it can. The first allows 60 beats, and each later one 3
   fewer, down to 8. A pause or the help stops that clock.
-- The third miss ends it. So does yogurt that leaves fewer sparks than all the rings need, though a bar
-  under way may finish first, and counts.
+- The third miss ends it. So does yogurt that leaves fewer sparks than all the rings need, though a
+  bar under way may finish first, and counts.
 - Each pepper keeps its best score, which is saved the moment that it's beaten. No encore changes a
   best time.
 
@@ -51,8 +55,8 @@ a panic. They all take `Circle.has` as the meaning of "inside", and that's only 
 
 ### There is only ever one chili
 
-- **Proved:** After the bite, the sparks on the tongue and those lost to yogurt add up to 1,000. A
-  second bite does nothing.
+- **Proved:** After the bite, the sparks on the tongue and those lost to yogurt add up to 1,000, in an
+  encore too. A second bite does nothing, and starting an encore moves no spark.
 - **Only tested:** That the sparks stay on the tongue, that they're drawn, and the count on the page.
 
 ### Only yogurt removes sparks, and only those that it touches
@@ -69,10 +73,10 @@ a panic. They all take `Circle.has` as the meaning of "inside", and that's only 
 ### Every tongue can reach full chorus
 
 - **Proved:** Its alarms need at most 750 sparks, and its rings lie on the tongue without
-  overlapping. Fresh alarms that are kept crowded reach the chorus within five beats. So do any
-  others, however tired or numb, after five beats with every ring short of sparks. A round counts as
-  lost just when yogurt has left fewer sparks than the rings need, and the winning bar isn't under way
-  or over. No tick takes a round from lost to won.
+  overlapping. Before the win, fresh alarms that are kept crowded reach the chorus within five beats.
+  So do any others, however tired or numb, after five beats with every ring short of sparks. A round
+  that has yet to win counts as lost just when yogurt has left fewer sparks than the rings need, and
+  the winning bar isn't under way. No tick takes a round from lost to won.
 - **Only tested:** That a lost round stays lost, and that the sparks can be herded into the rings in
   time. The bandleader only drags, and wins all six tongues:
   - from the bite;
@@ -82,12 +86,34 @@ a panic. They all take `Circle.has` as the meaning of "inside", and that's only 
 
   That doesn't show that every position can be won, least of all one with barely enough sparks.
 
+### A call scores once, and only for a whole bar within its time
+
+- **Proved:** A call scores one if just its players ring for 96 ticks in a row, which is a bar, after
+  it's made and within its beats. Otherwise it scores nothing, and is one miss when its time is up.
+  Each tick tells the encore once who really rang, and nothing but a tick scores. Calls come on the
+  first beat that they can, allow the beats given above, and keep the limits on who is called.
+- **Proved:** An encore starts only from the chorus, with sparks enough for every ring, once a round,
+  and with every alarm fresh and ringing. It's never a chorus itself. It ends just at the third miss,
+  or when sparks are short and no call is being met, and after that its score never changes.
+- **Proved:** Adding a score to the records keeps the higher one, and changes no best time and no
+  other pepper's score.
+- **Only tested:** That calls vary, that a pause or the help stops the clock, that a score is saved at
+  once and never after help, that older best times load, and all that's shown and heard.
+
+### The bandleader answers six calls
+
+- **Only tested:** By dragging alone, it answered six calls in every one of 3,000 encores, 500 on each
+  tongue, and missed at most one on the way. slow/many_encores.stet plays those, each after the
+  bandleader's own win and a wait of up to two minutes. `stet test` plays 15.
+- That's no promise for every encore, or for one after water or yogurt. **Late calls aren't promised
+  to be answerable** by anyone: eight beats may be too few to move the herds.
+
 ### Alarms join on the beat
 
-- **Proved:** An alarm starts only on a beat, and only with enough sparks in its own ring. A quiet one
-  that's crowded on a beat does start. The time that's worked out for a note is never in the past,
-  and keeps to the tune if the note is sent up to 40 ms earlier or later than the one that set the
-  rhythm was. Those two hold for clocks of up to eleven days.
+- **Proved:** In an encore too, an alarm starts only on a beat, and only with enough sparks in its
+  own ring. A quiet one that's crowded on a beat does start. The time that's worked out for a note is
+  never in the past, and keeps to the tune if the note is sent up to 40 ms earlier or later than the
+  one that set the rhythm was. Those two hold for clocks of up to eleven days.
 - **Only tested:** That each instrument plays its whole part, and that notes are heard at those
   times. test/rhythm.py times them to 3 ms, through uneven frames, a pause and a slow speaker.
 - The music is 50 ms behind the picture, and its rhythm isn't promised below 25 frames a second.
@@ -96,9 +122,10 @@ a panic. They all take `Circle.has` as the meaning of "inside", and that's only 
 
 ### Alarms visibly fade before going numb, and loudness follows strength
 
-- **Proved:** An alarm's strength falls by at most one step of 96 in a tick, and it goes numb only
-  from the last step, so that takes four beats of ringing. The code that draws any ring's rim and
-  motif is given ash and marigold mixed by that strength. Each of its notes has that as its volume.
+- **Proved:** In an encore too, an alarm's strength falls by at most one step of 96 in a tick, and it
+  goes numb only from the last step, so that takes four beats of ringing. The code that draws any
+  ring's rim and motif is given ash and marigold mixed by that strength. Each of its notes has that
+  as its volume.
 - **Only tested:** What reaches the screen and the speaker. Page tests read the pixels of a touchy
   ring, and of a long-lasting drum, bell and whistle, as they fade. test/loudness.py measures a drum,
   a bell and a whistle all the way down to silence.
@@ -106,24 +133,24 @@ a panic. They all take `Circle.has` as the meaning of "inside", and that's only 
 ### A numb alarm needs a rest
 
 - **Proved:** It starts no note. A rest takes four beats, and only time without its crowd counts.
-  Yogurt refreshes just the alarms whose middles it covers, and nothing but time and yogurt changes an
-  alarm.
+  Yogurt refreshes just the alarms whose middles it covers, and nothing but time, yogurt and the start
+  of an encore changes an alarm.
 - **Only tested:** What the page says about it.
 
 ### The page warns when sparks run short
 
 The spare is the sparks on the tongue less those that the rings need, and is never shown below 0.
-With fewer than 200 to spare, a warning takes the place of the pepper's opening advice, and the advice
-for a numb ring stops recommending yogurt. All other advice comes before the warning. Until the round
-is won, the advice for a spoon in hand ends with the spare.
+With fewer than 200 to spare, a warning takes the place of the pepper's opening advice, or of the
+words of an encore's call, and the advice for a numb ring stops recommending yogurt. All other advice
+comes before the warning. Except in the chorus, the advice for a spoon in hand ends with the spare.
 
 200 is a rule of thumb, and no promise that a round with more can be won. The warning only tells: it
 never ends a round or refuses a move.
 
 - **Proved:** The advice counts as a warning just when the rings can be filled with fewer than 200
-  sparks left over, unless the spoon is in hand, the bandleader is playing, the whole band is ringing
-  or a numb ring is crowded. It never does before yogurt has put out a spark, or once the round is won
-  or lost.
+  sparks left over, unless the spoon is in hand, the bandleader is playing, a numb ring is crowded,
+  the chorus or its bar is under way, a call is being met or the encore is over. It never does before
+  yogurt has put out a spark, in the chorus, or once the round is lost.
 - **Only tested:** The words and numbers in all advice, and that the page shows it, knows of the spoon
   and the bandleader, and keeps the warning off the tongue. So is that a warned round can be won.
 
@@ -138,30 +165,41 @@ the arrows and Space work on the tongue. If a key did it, the tongue also scroll
 
 ### Tags stand clear of each other
 
-- **Only tested:** test/tag_layout.py reads every tag as the bandleader plays each tongue, at the
-  tongue's sizes in windows 320, 390 and 1280 wide, with three digits in each count. There's cloth
-  between any two, and none is cut off. It uses the font of the machine that runs it.
+- **Only tested:** test/tag_layout.py reads every tag as the bandleader plays each tongue and as an
+  encore starts, both running and paused, at the tongue's sizes in windows 320, 390 and 1280 wide,
+  with three digits in each count. There's cloth between any two, and none is cut off. It uses the
+  font of the machine that runs it. On a phone, a tag with a name may cover the edge of another ring.
 - A tag's letters are 10 pixels high at 320 by 568. Where a short window makes the tongue smaller than
   it is there, they shrink with it.
 
 Page tests also cover the mouse, touch and keys, pausing, best times and the layout. They can't hear,
 so the scripts in test/ run the built page in Chromium, and render its sound on a clock of their own.
 Nothing tests a real audio device. test/wiped_canvas.py checks that the picture comes back after the
-browser resets its graphics.
+browser resets its graphics, and test/herd_count.py that the hand's number counts the sparks that are
+drawn in its circle.
 
 ## Choices where the brief was silent
 
 - A full chorus is every alarm ringing together for one bar. After that the round is won, and the
-  band plays on without tiring, even if water or yogurt empties its rings.
+  band plays on without tiring, even if water or yogurt empties its rings, until an encore starts.
 - Yogurt can leave too few sparks to win. The page then says so, and offers another try.
 - Starting over, or choosing another pepper, clears the tongue before the next bite.
+- E does nothing during a pause, when the chorus's sign isn't showing.
+- An alarm can go numb between beats, so a call can be answered between them. The next then waits for
+  the beat, and no ring is marked meanwhile.
+- If a bar that's under way outlasts the sparks and then runs out of time, that's a miss, and the sign
+  says "Too much yogurt" even if it was the third.
+- "That's the call!" comes before the bandleader's advice and the spoon's, though the spoon still adds
+  the spare.
+- A best encore of 0 isn't shown beside a pepper.
 
 ## The code
 
 It's all in site/src.
 
 - **Rules,** with no vars or views: `round` joins the `flock` of sparks to the `band` of alarms, and
-  `pepper` lays out the tongues. `bandleader` is the computer player.
+  `pepper` lays out the tongues. `encore` judges the calls that `call` draws. `bandleader` is the
+  computer player.
 - **State:** `game`, `hand` and `commands`.
 - paint/ draws the canvas, music/ has the tunes and the synthesizer, and views/ has the markup.
 

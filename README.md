@@ -27,14 +27,15 @@ It's written in Stet, whose pages are experimental. It has only been tried in Ch
   it at once, and puts out every spark that it touches during the beat that it takes to soak in.
   So the price on the spoon is the least that it will cost.
 - **Show me** starts over, and has a bandleader play the tongue. That round sets no best time or
-  score, even if you take it over.
-- **Encore** (E) is offered once after the chorus, while there are sparks enough for every ring. If
-  the bandleader won the chorus, it plays the encore too, until you take over.
+  score, even if you take it over, and however many encores it has.
+- **Encore** (E) is offered after the chorus, and **Encore again** (E) on each "Encore over" sign,
+  while there are sparks enough for every ring. If the bandleader won the chorus, it plays each
+  encore too, until you take over.
 
 ### The encore
 
-- It keeps the tongue and the sparks. Every alarm starts it fresh and ringing, and then the ordinary
-  rules apply again.
+- The first keeps the tongue, and the sparks where they lie. Every alarm starts it fresh and ringing,
+  and then the ordinary rules apply again.
 - The dancers call for some of the band. A call is answered, and scores one, when just those players
   have rung for one unbroken bar since it was made. A numb player is silent.
 - A ring that's called has a green hoop, and any other is struck through. One that has to change
@@ -45,8 +46,11 @@ It's written in Stet, whose pages are experimental. It has only been tried in Ch
   fewer, down to 8. A pause or the help stops that clock.
 - The third miss ends it. So does yogurt that leaves fewer sparks than all the rings need, though a
   bar under way may finish first, and counts.
-- Each pepper keeps its best score, which is saved the moment that it's beaten. No encore changes a
-  best time.
+- **Encore again** is the same round, with no new bite. Each spark goes back to where it lay when the
+  chorus was won, every alarm is fresh, and the band strikes up on the next beat. The calls are drawn
+  afresh, from call 1, with no score and no misses.
+- Each pepper keeps the best score of any one encore, which is saved the moment that it's beaten. No
+  encore changes a best time.
 
 ## Its rules
 
@@ -192,6 +196,13 @@ drawn in its circle.
 - "That's the call!" comes before the bandleader's advice and the spoon's, though the spoon still adds
   the spare.
 - A best encore of 0 isn't shown beside a pepper.
+- There's only one chili, so Encore again brings back no spark that yogurt has put out, and yogurt
+  that's still soaking puts out any that go back into it.
+- Alarms only join on the beat, and with their crowd. So after Encore again a silent one waits for
+  the beat, and stays silent if yogurt has left its herd too small.
+- Yogurt that leaves too few sparks while "Encore over" is showing withdraws Encore again, as it does
+  Encore.
+- Taking over from the bandleader lasts for that encore. It starts the next one again.
 
 ## The code
 

@@ -97,10 +97,13 @@ pub fn Band.refresh(edit self, chosen: [Bool]) {
   }
 }
 
+// After another encore some alarms may be silent, and those still have to join on a beat.
 pub fn Band.start_encore(edit self) {
-  require @is_in_chorus()
+  require @is_in_chorus() or @is_encore
   claim @is_encore and @clock == old @clock and @alarms.size == old @alarms.size
-  claim every alarm in @alarms { alarm.is_fresh() and alarm.phase == :ringing }
+  claim every i, alarm in @alarms {
+    alarm.is_fresh() and (alarm.phase == :ringing) == ((old @alarms)[i].phase == :ringing)
+  }
 
   for edit alarm in @alarms { alarm.refresh() }
   @together = 0

@@ -38,6 +38,7 @@ pub fn Flock.count_in(self, circle: Circle) -> Int {
 // Lets one tick pass. `hollows` are dips in the cloth, which keep a herd from drifting out.
 pub fn Flock.tick(edit self, fidget: F64, hollows: [Circle], ripple: Ripple?) {
   claim @sparks.size == old @sparks.size
+  claim every i, spark in @sparks { identical(spark.home, (old @sparks)[i].home) }
 
   var crush = Density()
   for spark in @sparks { crush.add(spark.position) }
@@ -61,6 +62,17 @@ pub fn Flock.scatter(edit self, edit rng: Rng) {
   claim @sparks.size == old @sparks.size
 
   for edit spark in @sparks { spark.landing = tongue.anywhere(edit rng) }
+}
+
+pub fn Flock.mark_homes(edit self) {
+  @sparks = @sparks.map(spark => Spark { ..spark, home: spark.position })
+}
+
+// Sets every spark down at its home, even one that's in the air.
+pub fn Flock.go_home(edit self) {
+  @sparks = @sparks.map(spark => {
+    Spark { ..spark, position: spark.home, velocity: origin, landing: none }
+  })
 }
 
 // Removes every spark that's in any of the circles, and no other. Returns how many that was.

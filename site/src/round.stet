@@ -9,6 +9,7 @@ import ./flock { Flock }
 import ./pepper { Pepper, Seat, sparks_per_bite }
 import ./plane { Circle, Point }
 import ./ripple { Ripple }
+import ./spark { Spark }
 
 pub const dollop_radius = 58.0
 pub const soaking_ticks = ticks_per_beat
@@ -51,11 +52,11 @@ pub type Round {
       and @quenched == old @quenched
       and identical(@dollops, old @dollops)
   }
-  // Only time, yogurt and the start of the encore change an alarm or a score.
+  // Only time, yogurt and the start of an encore change an alarm or a score.
   claim every pub method except [spoon_yogurt, tick, start_encore] {
     identical(@band, old @band) and identical(@encore, old @encore)
   }
-  // An encore is never a chorus, so it can't be won, or lead to another.
+  // An encore is never a chorus, so it can't be won.
   claim @band.is_encore == (@encore is not none)
   claim @is_bitten or @encore is none
   claim every pub method {
@@ -109,19 +110,44 @@ pub fn Round.is_too_cool(self) -> Bool {
 }
 
 pub fn Round.offers_encore(self) -> Bool {
-  claim result == (@band.is_in_chorus() and @spark_count() >= @seats.sum(seat => seat.need))
-  claim if result { @encore is none }
+  spec is_time = @band.is_in_chorus() or @encore?.stage == :over(:three_misses)
+  claim result == (is_time and @spark_count() >= @seats.sum(seat => seat.need))
 
-  @band.is_in_chorus() and not @is_short()
+  // Nobody can lose an encore that they're still playing.
+  claim if result { @encore is none or @is_encore_over() }
+
+  (@band.is_in_chorus() or @encore?.stage == :over(:three_misses)) and not @is_short()
 }
 
 // `seed` decides its calls.
 pub fn Round.start_encore(edit self, seed: Int) {
-  claim identical(@flock, old @flock) and @pepper == old @pepper and @band.clock == old @band.clock
+  claim @pepper == old @pepper and @band.clock == old @band.clock
+
+  // It brings back no spark that yogurt has put out, and starts or stops no alarm.
+  claim @spark_count() == old @spark_count()
+  claim every i, alarm in @band.alarms {
+    (alarm.phase == :ringing) == ((old @band).alarms[i].phase == :ringing)
+  }
+
+  // The first finds the sparks where they lie. A later one sets each down at its home.
+  claim if old @encore is none {
+    identical(@flock, old @flock)
+  } else if old @offers_encore() {
+    every i, spark in @flock.sparks {
+      identical(spark.position, (old @flock).sparks[i].home)
+        and identical(spark.home, spark.position)
+        and spark.landing is none
+    }
+  }
+
   claim if old @offers_encore() {
-    (every alarm in @band.alarms { alarm.is_fresh() and alarm.phase == :ringing })
+    (every alarm in @band.alarms { alarm.is_fresh() })
+      and (old @encore is not none or every alarm in @band.alarms { alarm.phase == :ringing })
       and @encore is some(encore)
+      and encore.score == 0
+      and encore.misses == 0
       and encore.number() == 1
+      and encore.waited == 0
       and not encore.is_over()
       and (encore.stage == :calling) == (@band.clock % 24 == 0)
   } else {
@@ -129,6 +155,7 @@ pub fn Round.start_encore(edit self, seed: Int) {
   }
 
   if not @offers_encore() { return }
+  if @encore is not none { @flock.go_home() }
   @band.start_encore()
   @encore = Encore(seed)
   @go_on_with_encore()
@@ -158,10 +185,14 @@ pub fn Round.tick(edit self, hand: Point?) {
   // Soaking dollops put out the sparks that have moved into their circles, and no other.
   spec moved = moved_flock(old self, hand).sparks
   spec wet = (old @dollops).map(dollop => dollop.circle)
-  claim identical(
-    @flock.sparks,
-    moved.filter(spark => not wet.any(circle => circle.has(spark.position))),
-  )
+  spec dry = moved.filter(spark => not wet.any(circle => circle.has(spark.position)))
+
+  // The tick that wins the chorus also makes each spark's place its home, and no other tick does.
+  claim if @band.is_in_chorus() and not old @band.is_in_chorus() {
+    identical(@flock.sparks, dry.map(spark => Spark { ..spark, home: spark.position }))
+  } else {
+    identical(@flock.sparks, dry)
+  }
 
   // Each stays where it fell, until its time is up.
   spec lasting = (old @dollops).filter(dollop => dollop.ticks_left > 1)
@@ -202,7 +233,9 @@ pub fn Round.tick(edit self, hand: Point?) {
   @dollops = @dollops
     .filter(dollop => dollop.ticks_left > 1)
     .map(dollop => Dollop { ..dollop, ticks_left: dollop.ticks_left - 1 })
+  was_in_chorus = @band.is_in_chorus()
   @band.tick(@crowds())
+  if @band.is_in_chorus() and not was_in_chorus { @flock.mark_homes() }
   @go_on_with_encore()
 }
 
@@ -244,6 +277,7 @@ pub fn Round.gulp_water(edit self) {
   claim @spark_count() == old @spark_count()
   claim identical(@band, old @band) and identical(@dollops, old @dollops)
   claim every spark in @flock.sparks { spark.landing is not none }
+  claim every i, spark in @flock.sparks { identical(spark.home, (old @flock).sparks[i].home) }
 
   @flock.scatter(edit @rng)
   @last_gulp = @band.clock

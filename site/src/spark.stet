@@ -20,6 +20,8 @@ pub data Spark {
   turn: Point,
   // Where it will come down, if it has been flung into the air.
   landing: Point? = none,
+  // Where it lay when the chorus was won, once it has been.
+  home: Point = origin,
 }
 
 pub fn Spark.new(position: Point, edit rng: Rng) -> Spark {

@@ -61,7 +61,6 @@ test "silence misses three calls, however long the pauses, and then nothing scor
   wait(31750ms)
   expect not tab.is_visible(css(".banner"))
   wait(1s)
-  tab.press("e")
   expect text_of(tab, ".banner :is(h2, p), .scoreboard") == "Encore over | Score 0, best 0"
   tab.click("Try again")
   expect tab.is_visible("Take a bite") and not tab.is_visible(css(".banner"))

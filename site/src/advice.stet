@@ -92,6 +92,10 @@ fn news(round: Round, has_spoon: Bool, has_leader: Bool) -> Text? {
   }
 
   if round.is_encore_over() {
+    if round.offers_encore() {
+      return "The encore is over. Choose “Encore again” for another go at the calls."
+    }
+
     return "The encore is over. Play the pepper again for another."
   }
 

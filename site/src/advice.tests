@@ -1,6 +1,7 @@
 import ./bandleader { Bandleader }
 import ./round {
-  bitten, calling_for, in_the_last_bar, overwhelmed, silence, spooned_down, thinned, won,
+  bitten, calling_for, fail_an_encore, in_the_last_bar, overwhelmed, silence, spooned_down, thinned,
+  won,
 }
 
 test "the opening advice gives way to a warning, from 199 sparks to spare down to none" {
@@ -98,4 +99,14 @@ test "answering call 4 for the whole band is no chorus, and the encore goes on" 
   round.tick(none)
   expect round.band.ringing_count() == 3 and round.band.alarms[0].energy == energy - 1
   expect round.encore?.number() == 5 and advice(round).text.starts_with("The dancers call for: ")
+}
+
+test "the advice after an encore names Encore again, but only while that's on offer" {
+  var round = won(:ghost)
+  no_offer = "The encore is over. Play the pepper again for another."
+  expect advice(spooned_down(calling_for(round, [0]), 589)).text == no_offer
+  fail_an_encore(edit round)
+  expect advice(spooned_down(round, 590))
+    == Advice { text: "The encore is over. Choose “Encore again” for another go at the calls." }
+  expect advice(spooned_down(round, 589)).text == no_offer
 }

@@ -66,6 +66,7 @@ test "the help explains the encore and lists its key, and a phone can reach the 
   tab.resize(320, 568)
   tab.press("?")
   expect text_of(tab, ".help p").contains("Encore. After a full chorus, the dancers call the tune.")
+  expect text_of(tab, ".help p").contains("“Encore again” puts the herds back")
   expect text_of(tab, ".help dl").contains("Encore E")
   tab.click("Got it")
   expect not tab.is_visible(role(:dialog))

@@ -119,3 +119,9 @@ pub fn win_the_first_tongue() -> BrowserTab {
 }
 
 pub fn scoreboard(tab: BrowserTab) -> Text { text_of(tab, ".scoreboard p") }
+
+// This is quickest at the fewest frames, so it leaves the tab at that rate.
+pub fn wait_for_the_third_miss(tab: BrowserTab) {
+  tab.set_frame_rate(4)
+  expect becomes_true(10m, () => tab.is_visible("Encore over"))
+}

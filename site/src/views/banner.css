@@ -28,16 +28,16 @@ button {
 
 /* A phone has little room on the lips for two buttons, or for a sign under the scoreboard. */
 @container (width < 30rem) {
-  section.chorus,
+  section.tight,
   section.banner:not(:first-child) {
     gap: 0.5em;
     padding: 0.15em 0.6em;
   }
 
-  section.chorus { font-size: min(1em, 3.65cqw) }
-  .chorus h2 { font-size: 1.5em }
+  section.tight { font-size: min(1em, 3.65cqw) }
+  .tight h2 { font-size: 1.5em }
 
-  .chorus button {
+  .tight button {
     padding-inline: 0.5em;
     line-height: 1.1;
   }

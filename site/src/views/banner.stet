@@ -19,25 +19,22 @@ pub view Banner() {
     </section>
   } else if game.round.encore is some(encore) {
     if encore.stage is :over(ending) {
-      <section class="panel banner" aria-label="Result">
+      <section class="panel banner" class.tight={ending == :three_misses} aria-label="Result">
         <hgroup>
           <h2>{headline(ending)}</h2>
           <p>"Score {encore.score}, best {game.bests.best_score(@pepper)}"</p>
         </hgroup>
+        <EncoreButton words="Encore again"/>
         <button class="primary" on.click={game.serve(@pepper)}>"Try again"</button>
       </section>
     }
   } else if game.win is some(win) {
-    <section class="panel banner chorus" aria-label="Result">
+    <section class="panel banner tight chorus" aria-label="Result">
       <hgroup>
         <h2>"Full chorus!"</h2>
         <p>"{time_text(@pepper, win.ticks)}, with {win.sparks.with_commas()} sparks"</p>
       </hgroup>
-      if game.round.offers_encore() {
-        <button class="encore" aria-keyshortcuts="E" on.click={game.start_encore()}>
-          "Encore"
-        </button>
-      }
+      <EncoreButton words="Encore"/>
       if game.was_helped {
         <button class="primary" on.click={game.serve(@pepper)}>"Your turn"</button>
       } else if @pepper.hotter() is some(next) {
@@ -56,5 +53,11 @@ pub view Banner() {
       </hgroup>
       <button class="primary" on.click={game.serve(@pepper)}>"Try again"</button>
     </section>
+  }
+}
+
+view EncoreButton(words: Str) {
+  if game.round.offers_encore() {
+    <button class="encore" aria-keyshortcuts="E" on.click={game.start_encore()}>{words}</button>
   }
 }

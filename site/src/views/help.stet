@@ -31,7 +31,9 @@ pub view Help(on.close) {
       "After a full chorus, the dancers call the tune. To score, keep just the rings with a green hoop "
       "going for a bar, and those that are struck through silent, before the beats run out. "
       "Each call allows fewer beats, and every fourth is for everyone. "
-      "Three misses end the encore, and so does too much yogurt."
+      "Three misses end the encore, and so does too much yogurt. "
+      "After three misses, “Encore again” puts the herds back where they won the chorus, "
+      "and starts afresh from the first call."
     </p>
     <shortcuts.Sheet commands={commands.all}/>
     <button class="primary" on.click={on.close()}>"Got it"</button>

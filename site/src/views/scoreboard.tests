@@ -3,7 +3,7 @@ import vectors { vec2 }
 import ../pepper { Pepper }
 import ../playing {
   big_drum, bite, crowd_every_ring, on_screen, open_on_a_phone, scoreboard, spoon_onto, text_of,
-  tongue, wait_for_the_chorus, watch_a_win, win_the_first_tongue,
+  tongue, wait_for_the_chorus, wait_for_the_third_miss, watch_a_win, win_the_first_tongue,
 }
 
 with test_tabs
@@ -138,6 +138,24 @@ test "the scoreboard and the signs are in view with the whole tongue, and cover 
   tab.press("p")
   expect misfits(tab, ".scoreboard") == [] and misfits(tab, ".banner") == []
   expect not tab.bounding_box(css(".banner")).overlaps(tab.bounding_box(css(".scoreboard")))
+}
+
+test "Encore over fits with both buttons, until yogurt withdraws Encore again" {
+  set_time_limit(300s)
+  tab = watch_a_win("Ghost pepper")
+  tab.store(:local, "records", `{"best_scores":{"ghost":20}}`)
+  tab.press("e")
+  tab.click(tongue)
+  wait_for_the_third_miss(tab)
+  expect text_of(tab, ".banner :is(h2, p, button)")
+    == "Encore over | Score 0, best 20 | Encore again | Try again"
+  for part in [".banner", ".banner p", ".banner .encore", ".banner .primary"] {
+    expect misfits(tab, part) == []
+  }
+
+  spoon_onto_the_ghosts_herds(tab)
+  tab.press("e")
+  expect text_of(tab, ".banner :is(h2, button), .scoreboard") == "Encore over | Try again"
 }
 
 test "an encore brings its scoreboard into view on a phone that has been scrolled" {

@@ -1,7 +1,7 @@
 import test_tabs { becomes_true, css, wait }
 import ./playing {
-  scoreboard, shows_herd, text_of, tongue, wait_for_the_third_miss, watch_a_win, whistle_caption,
-  win_the_first_tongue,
+  drag, scoreboard, shows_herd, text_of, tongue, wait_for_the_third_miss, watch_a_win,
+  whistle_caption, win_the_first_tongue,
 }
 
 with test_tabs
@@ -58,4 +58,30 @@ test "after Encore again, a whistle that was numb rings for six beats, and fades
     "10 beats", "9 beats", "8 beats", "7 beats", "6 beats", "5 beats", "Fading: 4", "Fading: 3",
     "Fading: 2", "Fading: 1", "Numb",
   ]
+}
+
+test "each Encore again has the herds that won the chorus, new calls, and the bandleader back" {
+  set_time_limit(600s)
+  drum = Pepper.piri_piri.seats()[0].ring().center
+  tab = watch_a_win("Piri-piri")
+  tab.set_frame_rate(10)
+  drag(tab, drum, Pepper.piri_piri.bite_point())
+  tab.click("Encore")
+  expect not shows_herd(tab, drum)
+
+  var calls = Set<Text>()
+  for _ in 0..2 {
+    tab.click(tongue)
+    tab.press("w")
+    wait_for_the_third_miss(tab)
+    tab.click("Encore again")
+    wait(500ms)
+    expect shows_herd(tab, drum) and text_of(tab, "#playing") == "5 of 5 playing"
+    calls.add(text_of(tab, ".cue"))
+    expect becomes_true(60s, () => scoreboard(tab).starts_with("Call 4 "))
+    expect scoreboard(tab).ends_with("Score 3 | Misses 0/3")
+    expect becomes_true(1s, () => tab.count(css(".cue:is(.join, .play_on)")) == 5)
+  }
+
+  expect calls.size == 2
 }

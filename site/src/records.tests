@@ -2,6 +2,7 @@ import test_tabs { BrowserTab, becomes_true, css, wait }
 import vectors { vec2 }
 import ./playing {
   bite, drag, open_on_a_phone, scoreboard, spoon_onto, text_of, tongue, wait_for_the_chorus,
+  wait_for_the_third_miss,
 }
 
 const old_times = `{"best_ticks":{"jalapeno":288,"cayenne":216}}`
@@ -93,4 +94,45 @@ test "the bandleader's encore sets no best score, even if it's taken over" with 
   expect becomes_true(3s, () => scoreboard(tab).contains("Score 7"))
   expect text_of(tab, ".best, .best-encore") == "{old_times_shown} | Encore 3"
   expect tab.stored(:local, "records") == with_best_score(3)
+}
+
+test "the best of a round's encores is the highest of their own scores, and its time stays"
+    with test_tabs {
+  set_time_limit(600s)
+  tab = open_cayenne("\{}")
+  win_and_take_the_encore(tab)
+  time = text_of(tab, ".best")
+  expect time.ends_with(" s")
+  for (score, best) in [(3, 3), (2, 3), (4, 4)] {
+    answer_until(tab, score)
+    tab.press("w")
+    wait_for_the_third_miss(tab)
+    expect text_of(tab, ".banner p") == "Score {score}, best {best}"
+    tab.set_frame_rate(10)
+    tab.click("Encore again")
+  }
+
+  tab.reload()
+  expect text_of(tab, ".best, .best-encore") == "{time} | Encore 4"
+}
+
+test "the bandleader plays after a double click on Encore again, which sets no best even if taken over"
+    with test_tabs {
+  set_time_limit(600s)
+  tab = open_cayenne(old_times)
+  tab.set_frame_rate(4)
+  tab.click("Show me")
+  wait_for_the_chorus(tab)
+  tab.click("Encore")
+  wait_for_the_third_miss(tab)
+  tab.double_click("Encore again")
+  expect scoreboard(tab) == "Call 1 | 60 beats left | Score 0 | Misses 0/3"
+  expect text_of(tab, ".advice").starts_with("The bandleader")
+  expect becomes_true(30s, () => scoreboard(tab).contains("Score 1"))
+  expect becomes_true(30s, () => text_of(tab, ".advice").starts_with("That's the call!"))
+  tab.click(tongue)
+  expect becomes_true(3s, () => scoreboard(tab).contains("Score 2"))
+  expect not text_of(tab, ".advice").starts_with("The bandleader")
+  expect text_of(tab, ".best, .best-encore") == old_times_shown
+  expect tab.stored(:local, "records") == old_times
 }

@@ -56,6 +56,10 @@ pub type Round {
   claim every pub method except [spoon_yogurt, tick, start_encore] {
     identical(@band, old @band) and identical(@encore, old @encore)
   }
+  // Each of these says what it does to the sparks and their homes, and nothing else touches them.
+  claim every pub method except [bite, gulp_water, spoon_yogurt, tick, start_encore] {
+    identical(@flock, old @flock)
+  }
   // An encore is never a chorus, so it can't be won.
   claim @band.is_encore == (@encore is not none)
   claim @is_bitten or @encore is none

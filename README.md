@@ -10,7 +10,7 @@ peppers, each with its own cloth and tune.
     stet test --scripts                        # checks the built page too, which needs Python 3.10
     stet prove
     stet run --release slow/every_gulp.stet    # takes about three minutes
-    stet run --release slow/many_encores.stet  # takes about five
+    stet run --release slow/many_encores.stet  # takes about ten
 
 It's written in Stet, whose pages are experimental. It has only been tried in Chromium.
 
@@ -106,9 +106,10 @@ a panic. They all take `Circle.has` as the meaning of "inside", and that's only 
 
 ### The bandleader answers six calls
 
-- **Only tested:** By dragging alone, it answered six calls in every one of 3,000 encores, 500 on each
-  tongue, and missed at most one on the way. slow/many_encores.stet plays those, each after the
-  bandleader's own win and a wait of up to two minutes. `stet test` plays 15.
+- **Only tested:** By dragging alone, it answered six calls in every one of 6,000 encores, 500
+  first and 500 second ones on each tongue, and missed at most one on the way. slow/many_encores.stet
+  plays those, each after the bandleader's own win or first encore, and a wait of up to two minutes.
+  `stet test` plays 21.
 - That's no promise for every encore, or for one after water or yogurt. **Late calls aren't promised
   to be answerable** by anyone: eight beats may be too few to move the herds.
 

@@ -1,5 +1,6 @@
-// Has the bandleader play many encores on each tongue, and checks that it answers six calls in
-// each. The flock is chaotic, so run this after any change to it, to a layout or to the bandleader:
+// Has the bandleader play many first and second encores on each tongue, and checks that it answers
+// six calls in each. The flock is chaotic, so run this after any change to it, to a layout or to
+// the bandleader:
 //
 //   stet run --release slow/many_encores.stet
 import parallel
@@ -17,10 +18,18 @@ fn won(pepper: Pepper) -> Round {
   round
 }
 
-// The calls that it misses before its sixth answer, of which three end the encore. Each seed also
-// lets the chorus play on for a different time, of up to two minutes.
-fn misses_on_the_way(chorus: Round, seed: Int) -> Int {
+fn after_an_encore(chorus: Round) -> Round {
   var round = chorus
+  round.start_encore(0)
+  var leader = Bandleader(round)
+  while not round.is_encore_over() { round.tick(leader.play(round)) }
+  round
+}
+
+// The calls that it misses before its sixth answer, of which three end the encore. Each seed also
+// leaves the offer waiting for a different time, of up to two minutes.
+fn misses_on_the_way(offer: Round, seed: Int) -> Int {
+  var round = offer
   for _ in 0..seed * seed % 4801 { round.tick(none) }
   round.start_encore(seed)
   var leader = Bandleader(round)
@@ -31,19 +40,22 @@ fn misses_on_the_way(chorus: Round, seed: Int) -> Int {
   }
 }
 
+// Returns how many of the encores fell short.
+fn try_encores(offer: Round, kind: Str) -> Int {
+  seeds = List.filled_by(encores_per_tongue, seed => seed)
+  misses = parallel.map(seeds, seed => misses_on_the_way(offer, seed))
+  tally = [0, 1, 2, 3].map(count => "{misses.count(missed => missed == count)}").join(", ")
+  Console.print("{offer.pepper.title}: {kind} encores with 0, 1, 2 and 3 misses: {tally}")
+  failed = seeds.filter(seed => misses[seed] == 3)
+  for seed in failed { Console.print("  answered fewer than six with seed {seed}") }
+  failed.size
+}
+
 fn main() -> u8 {
   var failures = 0
   for pepper in Pepper.all {
     chorus = won(pepper)
-    seeds = List.filled_by(encores_per_tongue, seed => seed)
-    misses = parallel.map(seeds, seed => misses_on_the_way(chorus, seed))
-    tally = [0, 1, 2, 3].map(count => "{misses.count(missed => missed == count)}")
-    Console.print("{pepper.title}: encores with 0, 1, 2 and 3 misses: {tally.join(", ")}")
-    for seed, missed in misses {
-      if missed < 3 { continue }
-      Console.print("  answered fewer than six with seed {seed}")
-      failures += 1
-    }
+    failures += try_encores(chorus, "first") + try_encores(after_an_encore(chorus), "second")
   }
 
   if failures == 0 { 0 } else { 1 }

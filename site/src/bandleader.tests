@@ -1,4 +1,5 @@
 import ./pepper { Pepper }
+import ./round { fail_an_encore }
 import ./tongue
 
 fn play_out(edit round: Round) {
@@ -147,6 +148,15 @@ test "by dragging alone, the bandleader answers six calls of an encore on every 
   round.bite()
   play_out(edit round)
   expect answers_six(edit round, each(1000, 1001)) and round.spark_count() == 1000
+}
+
+test "it answers six calls of a later encore too, on every tongue" {
+  set_time_limit(120s)
+  var round = Round(each(Pepper.all))
+  round.bite()
+  play_out(edit round)
+  fail_an_encore(edit round)
+  expect answers_six(edit round, 1002) and round.spark_count() == 1000
 }
 
 test "the encores in which the bandleader once ran out of loose sparks now go well" {

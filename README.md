@@ -59,8 +59,9 @@ a panic. They all take `Circle.has` as the meaning of "inside", and that's only 
 
 ### There is only ever one chili
 
-- **Proved:** After the bite, the sparks on the tongue and those lost to yogurt add up to 1,000, in an
-  encore too. A second bite does nothing, and starting an encore moves no spark.
+- **Proved:** After the bite, the sparks on the tongue and those lost to yogurt add up to 1,000, in
+  an encore too. A second bite does nothing, and starting an encore adds no spark, brings none back
+  and removes none.
 - **Only tested:** That the sparks stay on the tongue, that they're drawn, and the count on the page.
 
 ### Only yogurt removes sparks, and only those that it touches
@@ -96,13 +97,19 @@ a panic. They all take `Circle.has` as the meaning of "inside", and that's only 
   it's made and within its beats. Otherwise it scores nothing, and is one miss when its time is up.
   Each tick tells the encore once who really rang, and nothing but a tick scores. Calls come on the
   first beat that they can, allow the beats given above, and keep the limits on who is called.
-- **Proved:** An encore starts only from the chorus, with sparks enough for every ring, once a round,
-  and with every alarm fresh and ringing. It's never a chorus itself. It ends just at the third miss,
-  or when sparks are short and no call is being met, and after that its score never changes.
+- **Proved:** An encore is on offer just in the chorus or after one that ended in three misses, and
+  with sparks enough for every ring. Each starts at call 1, with no score, no misses and every alarm
+  fresh. It's never a chorus itself. It ends just at the third miss, or when sparks are short and no
+  call is being met, and after that its score never changes.
+- **Proved:** The first encore starts with every alarm ringing, and moves no spark. A later one sets
+  each spark that's left down where it lay at the end of the tick that won the chorus.
 - **Proved:** Adding a score to the records keeps the higher one, and changes no best time and no
   other pepper's score.
-- **Only tested:** That calls vary, that a pause or the help stops the clock, that a score is saved at
-  once and never after help, that older best times load, and all that's shown and heard.
+- **Only tested:** That calls vary, that a pause or the help stops the clock, that a score is saved
+  at once and never after help, however many encores a round has, that the page saves no time in an
+  encore, that older best times load, and all that's shown and heard. So is that the herds which go
+  back are enough to strike up the whole band, which is tried after the bandleader's win on each
+  tongue.
 
 ### The bandleader answers six calls
 
@@ -116,9 +123,10 @@ a panic. They all take `Circle.has` as the meaning of "inside", and that's only 
 ### Alarms join on the beat
 
 - **Proved:** In an encore too, an alarm starts only on a beat, and only with enough sparks in its
-  own ring. A quiet one that's crowded on a beat does start. The time that's worked out for a note is
-  never in the past, and keeps to the tune if the note is sent up to 40 ms earlier or later than the
-  one that set the rhythm was. Those two hold for clocks of up to eleven days.
+  own ring. Starting an encore starts or stops none. A quiet one that's crowded on a beat does start.
+  The time that's worked out for a note is never in the past, and keeps to the tune if the note is
+  sent up to 40 ms earlier or later than the one that set the rhythm was. Those two hold for clocks
+  of up to eleven days.
 - **Only tested:** That each instrument plays its whole part, and that notes are heard at those
   times. test/rhythm.py times them to 3 ms, through uneven frames, a pause and a slow speaker.
 - The music is 50 ms behind the picture, and its rhythm isn't promised below 25 frames a second.
@@ -200,7 +208,7 @@ drawn in its circle.
 - There's only one chili, so Encore again brings back no spark that yogurt has put out, and yogurt
   that's still soaking puts out any that go back into it.
 - Alarms only join on the beat, and with their crowd. So after Encore again a silent one waits for
-  the beat, and stays silent if yogurt has left its herd too small.
+  the beat, and stays silent if its herd is too small, as it may be after yogurt.
 - Yogurt that leaves too few sparks while "Encore over" is showing withdraws Encore again, as it does
   Encore.
 - Taking over from the bandleader lasts for that encore. It starts the next one again.

@@ -55,7 +55,11 @@ It's written in Stet, whose pages are experimental. It has only been tried in Ch
 ## Its rules
 
 No rule rests on a check at run time. The proofs are about calls that return, so they don't rule out
-a panic. They all take `Circle.has` as the meaning of "inside", and that's only tested.
+a panic. They trust a few short definitions, which are only tested: when a spark is inside a circle,
+when a ring is touchy, and when a call is being met, which is while just its players are ringing.
+
+A tick is the game's smallest step, and there are 24 in a beat and 96 in a bar. Distances are in the
+picture's units, in which the tongue is 680 wide.
 
 ### There is only ever one chili
 
@@ -79,11 +83,13 @@ a panic. They all take `Circle.has` as the meaning of "inside", and that's only 
 
 - **Proved:** Its alarms need at most 750 sparks, and its rings lie on the tongue without
   overlapping. Before the win, fresh alarms that are kept crowded reach the chorus within five beats.
-  So do any others, however tired or numb, after five beats with every ring short of sparks. A round
-  that has yet to win counts as lost just when yogurt has left fewer sparks than the rings need, and
-  the winning bar isn't under way. No tick takes a round from lost to won.
-- **Only tested:** That a lost round stays lost, and that the sparks can be herded into the rings in
-  time. The bandleader only drags, and wins all six tongues:
+  Tired or numb ones do too, if every ring is first left short of sparks for five beats.
+- **Proved:** Before the win, and outside the winning bar, a round counts as lost just when yogurt has
+  left fewer sparks than the rings need. No tick takes a round from lost to won.
+- **Only tested:** That a round isn't called lost while its winning bar is under way, and that a lost
+  round stays lost.
+- **Only tested:** That the sparks can be herded into the rings in time. The bandleader only drags,
+  and wins all six tongues:
   - from the bite;
   - after one alarm or all of them have gone numb, and after one rescue by yogurt;
   - after a gulp of water, by beat 300. `stet test` gulps at five or more moments on each tongue, and
@@ -93,10 +99,10 @@ a panic. They all take `Circle.has` as the meaning of "inside", and that's only 
 
 ### A call scores once, and only for a whole bar within its time
 
-- **Proved:** A call scores one if just its players ring for 96 ticks in a row, which is a bar, after
-  it's made and within its beats. Otherwise it scores nothing, and is one miss when its time is up.
-  Each tick tells the encore once who really rang, and nothing but a tick scores. Calls come on the
-  first beat that they can, allow the beats given above, and keep the limits on who is called.
+- **Proved:** A call scores one if just its players ring for one unbroken bar, after it's made and
+  within its beats. Otherwise it scores nothing, and is one miss when its time is up. There's no other
+  way to score. Calls come on the first beat that they can, allow the beats given above, and keep the
+  limits on who is called.
 - **Proved:** An encore is on offer just in the chorus or after one that ended in three misses, and
   with sparks enough for every ring. Each starts at call 1, with no score, no misses and every alarm
   fresh. It's never a chorus itself. It ends just at the third miss, or when sparks are short and no
@@ -107,9 +113,10 @@ a panic. They all take `Circle.has` as the meaning of "inside", and that's only 
   other pepper's score.
 - **Only tested:** That calls vary, that a pause or the help stops the clock, that a score is saved
   at once and never after help, however many encores a round has, that the page saves no time in an
-  encore, that older best times load, and all that's shown and heard. So is that the herds which go
-  back are enough to strike up the whole band, which is tried after the bandleader's win on each
-  tongue.
+  encore, that older best times load, and all that's shown and heard.
+- **Encore again isn't promised to strike up the whole band.** It's tested to, after the bandleader's
+  win on each tongue. But a ring stays silent if yogurt has thinned its herd, or if water or a drag
+  took the herd out during the last beat before the win.
 
 ### The bandleader answers six calls
 
@@ -124,9 +131,9 @@ a panic. They all take `Circle.has` as the meaning of "inside", and that's only 
 
 - **Proved:** In an encore too, an alarm starts only on a beat, and only with enough sparks in its
   own ring. Starting an encore starts or stops none. A quiet one that's crowded on a beat does start.
-  The time that's worked out for a note is never in the past, and keeps to the tune if the note is
-  sent up to 40 ms earlier or later than the one that set the rhythm was. Those two hold for clocks
-  of up to eleven days.
+- **Proved:** For a page's first eleven days open, the time that's worked out for a note is never in
+  the past. It keeps to the tune even if a frame is up to 40 ms early or late, compared with the frame
+  that set the rhythm.
 - **Only tested:** That each instrument plays its whole part, and that notes are heard at those
   times. test/rhythm.py times them to 3 ms, through uneven frames, a pause and a slow speaker.
 - The music is 50 ms behind the picture, and its rhythm isn't promised below 25 frames a second.
@@ -137,8 +144,8 @@ a panic. They all take `Circle.has` as the meaning of "inside", and that's only 
 
 - **Proved:** In an encore too, an alarm's strength falls by at most one step of 96 in a tick, and it
   goes numb only from the last step, so that takes four beats of ringing. The code that draws any
-  ring's rim and motif is given ash and marigold mixed by that strength. Each of its notes has that
-  as its volume.
+  ring's rim and motif is given a color that goes from marigold to ash with that strength. Each of its
+  notes is given that strength as its volume.
 - **Only tested:** What reaches the screen and the speaker. Page tests read the pixels of a touchy
   ring, and of a long-lasting drum, bell and whistle, as they fade. test/loudness.py measures a drum,
   a bell and a whistle all the way down to silence.
@@ -174,7 +181,7 @@ the arrows and Space work on the tongue. If a key did it, the tongue also scroll
 
 - **Only tested:** All of that, for every button by mouse, finger, Enter and Space. The same tests
   see that the press which works a button doesn't press on the tongue, and that Tab reaches every
-  button.
+  button. They press each button once. REVIEWS.md has two double clicks that go wrong.
 
 ### Tags stand clear of each other
 

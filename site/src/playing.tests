@@ -1,4 +1,5 @@
-// What the page tests do with the tongue. Points are in the picture's units.
+// What the page tests do with the tongue. Points are in the picture's units, and spots are in the
+// window's pixels.
 import test_tabs { BrowserTab, TestColor, becomes_true, css, open_tab, wait }
 import vectors { vec2 }
 import ./plane { Point }
@@ -28,6 +29,39 @@ pub fn on_screen(tab: BrowserTab, point: Point) -> Point {
 pub fn point_at(tab: BrowserTab, point: Point) {
   pixel = on_screen(tab, point)
   tab.point_at(tongue, pixel.x, pixel.y)
+}
+
+pub type Pointer = mouse | finger
+
+// Scrolls to a button if need be, and returns where in the window its middle is.
+pub fn spot_of(tab: BrowserTab, button: Str) -> Point {
+  tab.hover(button)
+  box = tab.bounding_box(button)
+  vec2(box.x + box.width / 2.0, box.y + box.height / 2.0)
+}
+
+// Clicks or taps whatever is at this spot in the window.
+pub fn press_spot(tab: BrowserTab, spot: Point, pointer: Pointer) {
+  page = css("html")
+  y = spot.y - tab.bounding_box(page).y
+  match pointer {
+    :mouse => {
+      tab.point_at(page, spot.x, y)
+      tab.pointer_down()
+      tab.pointer_up()
+    }
+    :finger => {
+      tab.finger_down(page, spot.x, y)
+      tab.finger_up()
+    }
+  }
+}
+
+// The second half lands on whatever the first has left there.
+pub fn press_twice(tab: BrowserTab, spot: Point, pointer: Pointer) {
+  press_spot(tab, spot, pointer)
+  wait(150ms)
+  press_spot(tab, spot, pointer)
 }
 
 pub fn glide(tab: BrowserTab, from: Point, to: Point) {

@@ -1,7 +1,9 @@
 // A button that goes away at the first click leaves the second to land on whatever was behind it.
 import test_tabs { BrowserTab, role, wait }
+import vectors { vec2 }
 import ./playing {
-  Pointer, bite, open_game, press_spot, press_twice, spot_of, text_of, wait_for_the_chorus,
+  Pointer, bite, buttons_by_tab, open_game, press_spot, press_twice, spot_of, text_of, tongue,
+  wait_for_the_chorus,
 }
 
 with test_tabs
@@ -38,4 +40,92 @@ test "the bandleader plays on and wins after a double click on Carry on or Got i
   press_twice(tab, spot_of(tab, carry_on), pointer)
   expect text_of(tab, ".advice").starts_with("The bandleader")
   wait_for_the_chorus(tab)
+}
+
+// Any press on the picture would now send the bandleader away, and one with the spoon spill it.
+fn start_show_me(tab: BrowserTab, keys: [Str]) {
+  wait(600ms)
+  if tab.is_visible(role(:dialog)) { tab.press("escape") }
+  tab.press_in("Show me", "enter")
+  for key in keys { tab.press(key) }
+}
+
+fn is_tongue_untouched(tab: BrowserTab) -> Bool {
+  if tab.is_visible(role(:dialog)) { tab.press("escape") }
+  if tab.is_visible("Carry on") { tab.press("p") }
+  if has_spoon(tab) { tab.press("y") }
+  tab.is_visible("Take a bite") or text_of(tab, ".advice").starts_with("The bandleader")
+}
+
+test "no button's double click or double tap spills yogurt or takes over from the bandleader" {
+  set_time_limit(600s)
+  (width, height, pointer) = each((1366, 768, Pointer.mouse), (390, 664, Pointer.finger))
+  tab = open_game()
+  tab.resize(width, height)
+  tab.set_frame_rate(2)
+  var culprits = List<Text>()
+  scenes: List<List<Str>> = [["y"], ["p"], ["?"], ["y", "?"]]
+  for keys in scenes {
+    start_show_me(tab, keys)
+    buttons: List<Text> = if keys.has("?") { ["Got it"] } else { buttons_by_tab(tab) }
+    for button in buttons {
+      start_show_me(tab, keys)
+      press_twice(tab, spot_of(tab, button), pointer)
+      if not is_tongue_untouched(tab) { culprits.push("{button} after {keys.join(" ")}") }
+    }
+  }
+
+  expect culprits == []
+}
+
+test "a press just after one on a button counts, unless it's within half a second and 40 pixels" {
+  set_time_limit(300s)
+  pointer = each(Pointer.all)
+  tab = open_game()
+  tab.resize(390, 664)
+  tab.set_frame_rate(2)
+  var wrong = List<(Duration, F64)>()
+  for gap in [0ms, 480ms, 520ms] {
+    for drift in [0.0, 38.0, 42.0] {
+      tab.press("r")
+      wait(600ms)
+      spot = spot_of(tab, "Take a bite")
+      press_spot(tab, spot, pointer)
+      tab.press("y")
+      wait(gap)
+      press_spot(tab, spot + vec2(0.6, -0.8) * drift, pointer)
+      if has_spoon(tab) != (gap < 500ms and drift < 40.0) { wrong.push((gap, drift)) }
+    }
+  }
+
+  expect wrong == []
+}
+
+test "quick presses that all begin on the tongue all count" {
+  set_time_limit(120s)
+  pointer = each(Pointer.all)
+  tab = open_game()
+  tab.resize(390, 664)
+  bite(tab)
+  spot = spot_of(tab, tongue)
+  for _ in 0..3 {
+    tab.press("y")
+    press_spot(tab, spot, pointer)
+    expect not has_spoon(tab)
+  }
+}
+
+test "a double click outside the help closes it, and keeps the yogurt on the spoon" {
+  set_time_limit(120s)
+  tab = open_game()
+  tab.resize(1600, 1100)
+  tab.set_frame_rate(2)
+  tab.click("Take a bite")
+  spot = spot_of(tab, tongue) + vec2(330.0, 0.0)
+  for key in ["y", "?"] { tab.press(key) }
+  press_twice(tab, spot, each(Pointer.all))
+  expect not tab.is_visible(role(:dialog)) and has_spoon(tab)
+  wait(1s)
+  press_spot(tab, spot, :mouse)
+  expect not has_spoon(tab)
 }

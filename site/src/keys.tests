@@ -1,7 +1,7 @@
 // Whatever a player presses, a round that runs on afterward can be played by keyboard.
 import test_tabs { BrowserTab, css, role, wait }
 import ./commands
-import ./playing { open_game, text_of, tongue }
+import ./playing { buttons_by_tab, open_game, text_of, tongue }
 
 with test_tabs
 
@@ -32,20 +32,6 @@ fn is_running(tab: BrowserTab) -> Bool { tab.count(css(".water:enabled")) == 1 }
 
 fn is_ready_to_play(tab: BrowserTab) -> Bool {
   tab.is_focused(tongue) and text_of(tab, "#sparks") == "1,000 sparks"
-}
-
-fn buttons_by_tab(tab: BrowserTab) -> List<Text> {
-  var names: List<Text> = ["Jalapeño"]
-  tab.focus(names[0])
-  while names.size < tab.count(css("button:enabled")) {
-    tab.press("tab")
-    if tab.is_focused(tongue) { tab.press("tab") }
-    name = tab.name_of(css("button:focus"))
-    expect not names.has(name)
-    names.push(name)
-  }
-
-  names
 }
 
 test "Tab reaches every button, and each that leaves a round running gives the tongue the keys" {

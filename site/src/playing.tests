@@ -1,6 +1,6 @@
 // What the page tests do with the tongue. Points are in the picture's units, and spots are in the
 // window's pixels.
-import test_tabs { BrowserTab, TestColor, becomes_true, css, open_tab, wait }
+import test_tabs { BrowserTab, TestColor, becomes_true, css, open_tab, role, wait }
 import vectors { vec2 }
 import ./plane { Point }
 
@@ -31,6 +31,20 @@ pub fn point_at(tab: BrowserTab, point: Point) {
   tab.point_at(tongue, pixel.x, pixel.y)
 }
 
+pub fn buttons_by_tab(tab: BrowserTab) -> List<Text> {
+  var names: List<Text> = ["Jalapeño"]
+  tab.focus(names[0])
+  while names.size < tab.count(css("button:enabled")) {
+    tab.press("tab")
+    if tab.is_focused(tongue) { tab.press("tab") }
+    name = tab.name_of(css("button:focus"))
+    expect not names.has(name)
+    names.push(name)
+  }
+
+  names
+}
+
 pub type Pointer = mouse | finger
 
 // Scrolls to a button if need be, and returns where in the window its middle is.
@@ -42,16 +56,17 @@ pub fn spot_of(tab: BrowserTab, button: Str) -> Point {
 
 // Clicks or taps whatever is at this spot in the window.
 pub fn press_spot(tab: BrowserTab, spot: Point, pointer: Pointer) {
-  page = css("html")
-  y = spot.y - tab.bounding_box(page).y
+  layer = if tab.is_visible(role(:dialog)) { role(:dialog) } else { css("html") }
+  box = tab.bounding_box(layer)
+  (x, y) = (spot.x - box.x, spot.y - box.y)
   match pointer {
     :mouse => {
-      tab.point_at(page, spot.x, y)
+      tab.point_at(layer, x, y)
       tab.pointer_down()
       tab.pointer_up()
     }
     :finger => {
-      tab.finger_down(page, spot.x, y)
+      tab.finger_down(layer, x, y)
       tab.finger_up()
     }
   }

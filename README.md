@@ -181,7 +181,17 @@ the arrows and Space work on the tongue. If a key did it, the tongue also scroll
 
 - **Only tested:** All of that, for every button by mouse, finger, Enter and Space. The same tests
   see that the press which works a button doesn't press on the tongue, and that Tab reaches every
-  button. They press each button once. REVIEWS.md has two double clicks that go wrong.
+  button.
+
+### A button's second click never presses on the tongue
+
+A press is the second half of a double click or tap if it begins within half a second of a click or
+tap on a button, and within 40 pixels of it in the window. The tongue ignores it. A click outside the
+help, which closes it, counts as one on a button. Any other press works, however quick.
+
+- **Only tested:** That rule, by mouse and finger, on each side of both limits. The tests also press
+  twice on every button that's there during "Show me", its pause and the help, and see that no yogurt
+  falls and that the bandleader plays on.
 
 ### Tags stand clear of each other
 

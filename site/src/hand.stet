@@ -3,11 +3,19 @@ import browser
 import vectors { vec2 }
 import ./game
 import ./paint/easel { Cursor }
-import ./plane { Point }
+import ./plane { Point, distance }
 import ./tongue
 
 // In the picture's units a second.
 const arrow_speed = 480.0
+
+// How soon after a click on a button, and how near it, a press is the second half of a double
+// click. A finger seldom lands twice on the very same spot.
+const double_click_ms = 500.0
+const double_click_pixels = 40.0
+
+// `spot` is in the window's pixels, since the click may have scrolled the page.
+data Click { spot: Point, time_stamp: F64 }
 
 // There's one ripple, so a second finger has to wait for the first to lift.
 type Grip = lifted | pointer(id: Int) | space_bar
@@ -15,6 +23,7 @@ type Grip = lifted | pointer(id: Int) | space_bar
 var grip = Grip.lifted
 var held_keys = Set<Text>()
 var is_in_sight = false
+var button_click: Click? = none
 var position: Point = vec2(F64(tongue.middle), F64(tongue.root + tongue.tip) / 2.0)
 
 pub live cursor: Cursor = if game.leader is some(leader) and not game.has_spoon {
@@ -47,11 +56,19 @@ fn point_of(event: PointerEvent) -> Point {
   vec2(event.x, event.y) * (tongue.picture_width / max(event.width, 1.0))
 }
 
+// A button that goes away at the first click leaves the second to land on the tongue.
+fn is_second_half(event: PointerEvent) -> Bool {
+  first = @button_click else return false
+  event.time_stamp - first.time_stamp <= double_click_ms
+    and distance(vec2(event.client_x, event.client_y), first.spot) <= double_click_pixels
+}
+
 pub fn press(event: PointerEvent) {
   if not game.is_under_way or event.button != 0 or @grip is :pointer(_) { return }
+  if is_second_half(event) { return }
 
-  // The canvas has the lips on it too, and a press there mustn't cost any sparks. Nor should the
-  // second half of a double click on Encore take that from the bandleader.
+  // The canvas has the lips on it too, and a press there mustn't cost any sparks, or take an encore
+  // from the bandleader.
   is_leaders_encore = game.leader is not none and game.round.encore is not none
   if (game.has_spoon or is_leaders_encore) and not tongue.has(point_of(event)) { return }
 
@@ -96,10 +113,21 @@ pub action give_keys_to_tongue(may_scroll: Bool = true) {
   }
 }
 
-// This hears every button, and a click's `detail` is 0 if a key made it. The tongue mustn't scroll
-// under a finger or a mouse, whose second click would then press on it.
+// A click's `detail` is 0 if a key made it. The tongue mustn't scroll under a finger or a mouse.
 pub fn listen_for_clicks() {
   document.on_click(click => give_keys_to_tongue(may_scroll: click.detail == 0))
+
+  // A tap's click may be some way from the finger, but its release isn't. Capturing lets this hear
+  // the help too.
+  document.on_pointerup(event => remember(event), capture: true)
+}
+
+// A click outside the help closes it, so that counts as one on a button.
+fn remember(event: browser.PointerEvent) {
+  if event.target_element?.closest("button, dialog") is none { return }
+
+  spot = vec2(event.client_x, event.client_y)
+  @button_click = Click { spot, time_stamp: window.performance.now() }
 }
 
 pub fn key_down(event: KeyEvent) {

@@ -1,7 +1,7 @@
 import ./bandleader { Bandleader }
 import ./round {
-  bitten, calling_for, fail_an_encore, in_the_last_bar, overwhelmed, silence, spooned_down, thinned,
-  won,
+  bitten, calling_for, fail_an_encore, idle, in_the_last_bar, overwhelmed, recalled, silence,
+  spooned_down, thinned, won,
 }
 
 test "the opening advice gives way to a warning, from 199 sparks to spare down to none" {
@@ -109,4 +109,34 @@ test "the advice after an encore names Encore again, but only while that's on of
   expect advice(spooned_down(round, 590))
     == Advice { text: "The encore is over. Choose “Encore again” for another go at the calls." }
   expect advice(spooned_down(round, 589)).text == no_offer
+}
+
+const rest_or_yogurt = "numb! Drag the sparks out for a rest, or spoon on yogurt."
+
+// The encore's first call is for these seats, and nobody has touched the tongue for 13 beats.
+fn left_alone(pepper: Pepper, seats: [Int]) -> Round {
+  var round = calling_for(won(pepper), seats)
+  idle(edit round, 13)
+  for reading in readings(round) {
+    expect reading.status() == if reading.seat.is_touchy() { :numb } else { :playing }
+  }
+
+  round
+}
+
+test "in an encore, the advice names a numb whistle only if the call includes it" {
+  expect advice(left_alone(:cayenne, [0])).text == "The dancers call for: Big drum. Nobody else!"
+  expect advice(left_alone(:cayenne, [0, 3])).text == "Tin whistle: {rest_or_yogurt}"
+}
+
+test "of four numb rings, the advice names the first that's called" {
+  round = left_alone(:ghost, [0, 7])
+  expect advice(round).text == "Pea whistle: {rest_or_yogurt}"
+  expect advice(recalled(round, List.filled(8, true))).text == "Talking drum: {rest_or_yogurt}"
+}
+
+test "a numb ring that isn't called doesn't hold back the warning" {
+  round = thinned(left_alone(:ghost, [0]), 740)
+  expect readings(round)[5].status() == :numb and readings(round)[1].status() == :playing
+  expect advice(round).is_warning and advice(round).text.starts_with("Only 150 sparks to spare")
 }

@@ -112,3 +112,7 @@ test "the score, the misses and the calls' times agree with a plain model" (spel
     }
   }
 }
+
+pub fn open_call(take called: List<Bool>) -> Encore {
+  Encore { stage: :calling, called, rng: random.new(0) }
+}

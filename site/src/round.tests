@@ -1,8 +1,9 @@
 import vectors { vec2 }
 import ./bandleader { Bandleader }
+import ./encore { open_call }
 import ./tongue
 
-fn idle(edit round: Round, beats: Int) {
+pub fn idle(edit round: Round, beats: Int) {
   for _ in 0..beats * 24 { round.tick(none) }
 }
 
@@ -256,6 +257,12 @@ pub fn calling_for(take round: Round, seats: [Int]) -> Round {
     if encore_of(tried).called == wanted { return tried }
     seed += 1
   }
+}
+
+// The encore as it is, but with a new call for these players, whether or not one could come now.
+pub fn recalled(take round: Round, called: List<Bool>) -> Round {
+  round.encore = open_call(called)
+  round
 }
 
 // Drags a ring's herd to the middle of the tongue, and returns at the tick when its alarm stops.

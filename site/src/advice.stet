@@ -2,6 +2,7 @@
 import ./call
 import ./encore { Encore }
 import ./pepper { Pepper }
+import ./player { Player }
 import ./reading { readings }
 import ./round { Round }
 
@@ -23,18 +24,34 @@ table opening(pepper: Pepper) -> Str {
 pub fn advice(round: Round, has_spoon: Bool = false, has_leader: Bool = false) -> Advice {
   // It warns just when the rings can still be filled, but barely, and there's nothing else to say.
   spec is_barely_enough = 0 <= round.spark_count() - round.seats.sum(seat => seat.need) < 200
-  spec is_overwhelmed = any i, alarm in round.band.alarms {
-    alarm.phase == :numb and round.crowds()[i] >= alarm.need
-  }
-
+  spec is_overwhelmed = any i in 0..round.seats.size { needs_rescue(round, i) }
   spec has_encore_news = round.is_call_met() or round.is_encore_over()
-  spec has_other_news =
-    has_spoon or has_leader or round.band.together > 0 or is_overwhelmed or has_encore_news
-  claim result.is_warning == (is_barely_enough and not has_other_news)
+  spec has_urgent_news = has_spoon or has_leader or round.band.together > 0 or has_encore_news
+  claim result.is_warning == (is_barely_enough and not has_urgent_news and not is_overwhelmed)
 
   // Nobody is warned who has lost nothing to yogurt, or whose round is already won or lost.
   claim if result.is_warning {
     round.quenched > 0 and not round.band.is_in_chorus() and not round.is_too_cool()
+  }
+
+  // With no other news, it names the first ring that needs a rescue, or else gives the call.
+  spec is_calm = round.is_bitten and not round.is_too_cool() and not has_urgent_news
+  claim every i, seat in round.seats {
+    if is_calm and needs_rescue(round, i) and not (any j in 0..i { needs_rescue(round, j) }) {
+      result.text.starts_with("{seat.player.title}: numb!")
+    }
+  }
+
+  claim if round.encore is some(encore) and is_calm and not is_overwhelmed {
+    result.is_warning or result.text == announcement(round, encore)
+  }
+
+  // Nobody is sent to rescue a player whom the dancers don't want.
+  claim every player: Player {
+    if round.encore is some(encore) and result.text.starts_with("{player.title}: numb!") {
+      encore.stage == :calling
+        and any i, seat in round.seats { seat.player == player and encore.called[i] }
+    }
   }
 
   if news(round, has_spoon, has_leader) is some(text) { return Advice { text } }
@@ -44,6 +61,18 @@ pub fn advice(round: Round, has_spoon: Bool = false, has_leader: Bool = false) -
 
   if round.encore is some(encore) { return Advice { text: announcement(round, encore) } }
   Advice { text: opening(round.pepper) }
+}
+
+// Whether a ring is numb and crowded, and has to play, which in an encore takes an open call.
+spec fn needs_rescue(round: Round, seat: Int) -> Bool {
+  alarm = round.band.alarms[seat]
+  is_wanted = if round.encore is some(encore) {
+    encore.stage == :calling and encore.called[seat]
+  } else {
+    true
+  }
+
+  is_wanted and alarm.phase == :numb and round.crowds()[seat] >= alarm.need
 }
 
 fn announcement(round: Round, encore: Encore) -> Text {

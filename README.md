@@ -155,7 +155,18 @@ picture's units, in which the tongue is 680 wide.
 - **Proved:** It starts no note. A rest takes four beats, and only time without its crowd counts.
   Yogurt refreshes just the alarms whose middles it covers, and nothing but time, yogurt and the start
   of an encore changes an alarm.
-- **Only tested:** What the page says about it.
+- **Only tested:** What its tag and the band's list say about it.
+
+### An encore's advice names only a numb ring that's called
+
+Before the win, the advice names the first numb, crowded ring in the band's list. In an encore, it
+names the first that the open call wants. Any other numb ring has no effect on it, so that holds back
+neither the call's words nor the warning.
+
+- **Proved:** In an encore, the advice never calls a player numb unless a call is open and includes
+  that player. It names the first such ring, unless the spoon is in hand, the bandleader is playing, a
+  bar is under way or the game is lost. With none to name, it gives the call or the warning.
+- **Only tested:** The rest of its words, and that the page shows it.
 
 ### The page warns when sparks run short
 
@@ -168,9 +179,9 @@ comes before the warning. Except in the chorus, the advice for a spoon in hand e
 never ends a round or refuses a move.
 
 - **Proved:** The advice counts as a warning just when the rings can be filled with fewer than 200
-  sparks left over, unless the spoon is in hand, the bandleader is playing, a numb ring is crowded,
-  the chorus or its bar is under way, a call is being met or the encore is over. It never does before
-  yogurt has put out a spark, in the chorus, or once the round is lost.
+  sparks left over, unless the spoon is in hand, the bandleader is playing, there's a numb ring to
+  name, the chorus or its bar is under way, a call is being met or the encore is over. It never does
+  before yogurt has put out a spark, in the chorus, or once the round is lost.
 - **Only tested:** The words and numbers in all advice, and that the page shows it, knows of the spoon
   and the bandleader, and keeps the warning off the tongue. So is that a warned round can be won.
 

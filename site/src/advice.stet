@@ -134,7 +134,12 @@ fn news(round: Round, has_spoon: Bool, has_leader: Bool) -> Text? {
 
   if round.band.together > 0 { return "That's everyone! Hold it for one bar." }
 
-  if readings(round).first_where(reading => reading.status() == :numb) is some(numb) {
+  // In an encore, a silent ring is only a problem while a call wants it.
+  missing = readings(round).first_where(reading => {
+    reading.status() == :numb and (round.encore is none or reading.is_called == true)
+  })
+
+  if missing is some(numb) {
     other_way = if is_running_short(round) { "" } else { ", or spoon on yogurt" }
     return "{numb.seat.player.title}: numb! Drag the sparks out for a rest{other_way}."
   }

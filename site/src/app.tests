@@ -1,6 +1,8 @@
 import test_tabs { BrowserTab, css, wait }
 import vectors { vec2 }
-import ./playing { big_drum, bite, drag, lower_flock, open_game, spoon_onto, text_of, tongue }
+import ./playing {
+  big_drum, bite, drag, lower_flock, open_game, spoon_onto, text_of, tongue, watch_a_win,
+}
 
 with test_tabs
 
@@ -51,6 +53,21 @@ test "two spoonfuls bring a warning that agrees with the count of sparks, until 
   bite(tab)
   expect text_of(tab, ".advice").starts_with("The whole band!")
   expect not tab.is_visible(css(".running-short"))
+}
+
+test "in an encore, the advice passes over the numb rings that the list tells to stay out" {
+  set_time_limit(120s)
+  tab = watch_a_win("Ghost pepper")
+  tab.press("e")
+  tab.click(tongue)
+  wait(7s)
+  expect tab.count(css(".is-numb")) == 4 and tab.is_visible(css(".is-numb .stay_out"))
+  start: Text = match tab.texts(css(".is-numb:has(.join) b")).first() {
+    some(name) => "{name}: numb!"
+    none => "The dancers call for: "
+  }
+
+  expect text_of(tab, ".advice").starts_with(start)
 }
 
 test "the longest advice and the warning fit their panel, which leaves the tongue uncovered" {

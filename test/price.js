@@ -1,0 +1,101 @@
+// spoon_price.py puts this in the built page. Under each sign in turn, it holds the spoon at every
+// point that it's given. It sends back where the price and the signs were, in the window's pixels,
+// and judges nothing.
+let now = 0
+let waitingForFrame = new Map()
+let requestCount = 0
+let patch, price
+
+window.requestAnimationFrame = callback => {
+  waitingForFrame.set(++requestCount, callback)
+  return requestCount
+}
+window.cancelAnimationFrame = id => waitingForFrame.delete(id)
+
+const find = selector => document.querySelector(selector)
+const edges = ({ left, top, right, bottom }) => [left, top, right, bottom]
+
+const pen = CanvasRenderingContext2D.prototype
+pen.roundRect = (x, y, width, height) => { patch = [x, y, x + width, y + height] }
+pen.fillText = text => { if (text.startsWith("costs")) price = patch }
+
+// Nobody is looking, and painting would take most of the time.
+for (const name of ["drawImage", "fill", "stroke"]) pen[name] = () => {}
+
+async function frame(gap) {
+  const callbacks = waitingForFrame
+  waitingForFrame = new Map()
+  price = null
+  now += gap
+  for (const callback of callbacks.values()) callback(now)
+  await scheduler.postTask(() => {})
+}
+
+async function waitFor(selector) {
+  while (!find(selector)) await frame(250)
+}
+
+async function click(selector) {
+  find(selector).click()
+  await frame(0)
+}
+
+function inWindow(x, y) {
+  const picture = find("#tongue").getBoundingClientRect()
+  return [picture.x + x * picture.width / 860, picture.y + y * picture.width / 860]
+}
+
+function point(type, x, y) {
+  const [clientX, clientY] = inWindow(x, y)
+  find("#tongue").dispatchEvent(new PointerEvent(type, { pointerId: 1, clientX, clientY }))
+}
+
+async function pressAt(x, y) {
+  for (const type of ["pointerdown", "pointerup"]) point(type, x, y)
+  await frame(0)
+}
+
+const toggleSpoon = () => click(".remedies [aria-pressed]")
+
+// No time passes meanwhile.
+async function sweep(points) {
+  await toggleSpoon()
+  const prices = []
+  for (const [x, y] of points) {
+    point("pointermove", x, y)
+    await frame(0)
+    prices.push([...inWindow(price[0], price[1]), ...inWindow(price[2], price[3])])
+  }
+
+  await toggleSpoon()
+  const signs = [...document.querySelectorAll(".signs > *")]
+  return {
+    title: find(".signs h2, .scoreboard")?.innerText.split(/\s\d/)[0] ?? null,
+    signs: signs.map(sign => edges(sign.getBoundingClientRect())),
+    prices,
+  }
+}
+
+async function perform() {
+  const { width, points } = await (await fetch("/scene")).json()
+  while (!patch) await frame(0)
+  await click("[aria-label=Mute]")
+  find(".stage").style.width = `${width}px`
+  await click("[aria-label='Ghost pepper']")
+  await click(".toolbar .primary")
+
+  const sweeps = []
+  await waitFor(".encore")
+  sweeps.push(await sweep(points))
+  await click(".encore")
+  await pressAt(430, 500)
+  sweeps.push(await sweep(points))
+  await waitFor(".encore")
+  sweeps.push(await sweep(points))
+  return sweeps
+}
+
+addEventListener("load", async () => {
+  const seen = await perform().catch(error => ({ error: error.stack }))
+  await fetch("/seen", { method: "POST", body: JSON.stringify(seen) })
+})

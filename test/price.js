@@ -1,6 +1,6 @@
-// spoon_price.py puts this in the built page. Under each sign in turn, it holds the spoon at every
-// point that it's given. It sends back where the price and the signs were, in the window's pixels,
-// and judges nothing.
+// spoon_price.py puts this in the built page. It holds the spoon at every point that it's given,
+// first with the page scrolled, and then under each sign in turn. It sends back where everything
+// was, in the window's pixels, and judges nothing.
 let now = 0
 let waitingForFrame = new Map()
 let requestCount = 0
@@ -16,6 +16,13 @@ const find = selector => document.querySelector(selector)
 const edges = ({ left, top, right, bottom }) => [left, top, right, bottom]
 
 const pen = CanvasRenderingContext2D.prototype
+const { measureText } = pen
+
+// A herd is seldom at the tongue's edge, so this gives every price three digits.
+pen.measureText = function (text) {
+  return measureText.call(this, text.replace(/^costs \d+/, "costs 888"))
+}
+
 pen.roundRect = (x, y, width, height) => { patch = [x, y, x + width, y + height] }
 pen.fillText = text => { if (text.startsWith("costs")) price = patch }
 
@@ -60,19 +67,21 @@ const toggleSpoon = () => click(".remedies [aria-pressed]")
 // No time passes meanwhile.
 async function sweep(points) {
   await toggleSpoon()
-  const prices = []
+  const spoons = []
   for (const [x, y] of points) {
     point("pointermove", x, y)
     await frame(0)
-    prices.push([...inWindow(price[0], price[1]), ...inWindow(price[2], price[3])])
+    const box = [...inWindow(price[0], price[1]), ...inWindow(price[2], price[3])]
+    spoons.push({ middle: inWindow(x, y), price: box })
   }
 
   await toggleSpoon()
   const signs = [...document.querySelectorAll(".signs > *")]
   return {
-    title: find(".signs h2, .scoreboard")?.innerText.split(/\s\d/)[0] ?? null,
+    title: find(".signs h2, .scoreboard")?.innerText.split(/\s\d/)[0] ?? "none",
     signs: signs.map(sign => edges(sign.getBoundingClientRect())),
-    prices,
+    picture: edges(find("#tongue").getBoundingClientRect()),
+    spoons,
   }
 }
 
@@ -85,12 +94,23 @@ async function perform() {
   await click(".toolbar .primary")
 
   const sweeps = []
+  scrollBy(0, inWindow(0, 500)[1])
+  sweeps.push(await sweep(points))
+  scrollTo(0, 0)
   await waitFor(".encore")
   sweeps.push(await sweep(points))
   await click(".encore")
   await pressAt(430, 500)
   sweeps.push(await sweep(points))
   await waitFor(".encore")
+  sweeps.push(await sweep(points))
+
+  await click(".encore")
+  for (const [x, y] of [[165, 620], [695, 620], [235, 810], [625, 810], [165, 415]]) {
+    await toggleSpoon()
+    await pressAt(x, y)
+  }
+
   sweeps.push(await sweep(points))
   return sweeps
 }

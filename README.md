@@ -79,6 +79,15 @@ picture's units, in which the tongue is 680 wide.
   that the spoon shows where it will land and what it costs, that a dollop is drawn at its real size,
   and that water spreads the sparks everywhere.
 
+### The spoon's whole price can be read
+
+It stands above the spoon, and moves beside it near the teeth, or near the top of the window on a
+page that's been scrolled.
+
+- **Only tested:** test/spoon_price.py holds the spoon all over the tongue, with three digits in its
+  price, at the tongue's sizes in windows 320 by 568, 568 by 232 and 1280 by 800. The price is close
+  to the spoon, inside the picture and the window's top, and clear of the scoreboard and every sign.
+
 ### Every tongue can reach full chorus
 
 - **Proved:** Its alarms need at most 750 sparks, and its rings lie on the tongue without

@@ -71,12 +71,18 @@ pub fn label_height(line_count: Int, size: F64) -> F64 {
   size * (1.5 + line_spacing * F64(line_count - 1))
 }
 
+// This leaves the pen with the label's font.
+pub fn label_width(pen: Pen, text: Str, size: F64) -> F64 {
+  pen.font = "700 {size}px system-ui, sans-serif"
+  var width = 0.0
+  for line in text.lines() { width = max(width, pen.measure_text(line).width + size) }
+  width
+}
+
 // Writes on a rounded patch. `size` is that of the letters, and `center` is that of the first line.
 pub fn label(pen: Pen, text: Str, center: Point, size: F64, ink: Dye, paper: Dye) {
-  pen.font = "700 {size}px system-ui, sans-serif"
   lines = text.lines()
-  var width = 0.0
-  for line in lines { width = max(width, pen.measure_text(line).width + size) }
+  width = label_width(pen, text, size)
   height = label_height(lines.size, size)
   pen.begin_path()
   pen.round_rect(center.x - width / 2.0, center.y - size * 0.75, width, height, size * 0.75)

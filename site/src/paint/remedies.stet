@@ -4,7 +4,7 @@ import vectors { vec2 }
 import ../plane { Circle, Point, direction, origin }
 import ../round { Dollop, Round, dollop_radius, soaking_ticks }
 import ../tongue
-import ./drawing { Pen, circle, fill, label, placed, polygon, stroke }
+import ./drawing { Pen, circle, fill, label, label_height, label_width, placed, polygon, stroke }
 import ./dye { cream, midnight, sky, water }
 
 const splash_ticks = 40.0
@@ -62,12 +62,31 @@ pub fn spoon(pen: Pen, round: Round, center: Point, letter_size: F64) {
     stroke(pen, cream, 12.0)
   })
 
-  label(
-    pen,
-    price_tag(round, center),
-    center - vec2(0.0, dollop_radius + letter_size),
-    letter_size,
-    midnight,
-    cream,
-  )
+  price = price_tag(round, center)
+  width = label_width(pen, price, letter_size)
+  place = price_place(center, width, letter_size, clear_top(pen.canvas))
+  label(pen, price, place, letter_size, midnight, cream)
+}
+
+// How far down the picture nothing can be hidden by a sign, or by scrolling the page.
+fn clear_top(canvas: HTMLCanvasElement) -> F64 {
+  box = canvas.get_bounding_client_rect()
+  max(F64(tongue.root), -box.top * tongue.picture_width / max(box.width, 1.0))
+}
+
+// Room for a label's outline.
+const margin = 5.0
+
+// The price stands above the spoon, where a finger doesn't cover it. If that would take any of it
+// above `top`, it stands on the side that has more room.
+fn price_place(center: Point, width: F64, letter_size: F64, top: F64) -> Point {
+  away = dollop_radius + letter_size
+  highest = top + margin + label_height(1, letter_size) / 2.0
+  if center.y - away < highest {
+    aside = away + width / 2.0
+    return vec2(center.x + if center.x < F64(tongue.middle) { aside } else { -aside }, highest)
+  }
+
+  leftmost = margin + width / 2.0
+  vec2(center.x.clamp(leftmost, tongue.picture_width - leftmost), center.y - away)
 }

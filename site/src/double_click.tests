@@ -3,7 +3,7 @@ import test_tabs { BrowserTab, role, wait }
 import vectors { vec2 }
 import ./playing {
   Pointer, bite, buttons_by_tab, open_game, press_spot, press_twice, spot_of, text_of, tongue,
-  wait_for_the_chorus,
+  wait_for_the_chorus, wait_for_the_third_miss, win_the_first_tongue,
 }
 
 with test_tabs
@@ -128,4 +128,28 @@ test "a double click outside the help closes it, and keeps the yogurt on the spo
   wait(1s)
   press_spot(tab, spot, :mouse)
   expect not has_spoon(tab)
+}
+
+test "after a double click on Carry on, Space presses on the tongue and not on the sign behind" {
+  set_time_limit(300s)
+  tab = win_the_first_tongue()
+  for sign in ["Full chorus!", "Encore over"] {
+    if sign == "Encore over" {
+      tab.resize(320, 568)
+      for key in ["e", "w"] { tab.press(key) }
+      wait_for_the_third_miss(tab)
+    }
+
+    for (width, height, pointer) in [(390, 664, Pointer.finger), (1280, 800, Pointer.mouse)] {
+      tab.resize(width, height)
+      for key in ["y", "p"] { tab.press(key) }
+      wait(600ms)
+      press_twice(tab, spot_of(tab, "Carry on"), pointer)
+      tab.key_down("space")
+      wait(250ms)
+      tab.key_up("space")
+      expect tab.is_visible(sign) and tab.attribute("Jalapeño", "aria-pressed") == "true"
+      expect not has_spoon(tab)
+    }
+  }
 }

@@ -1,9 +1,9 @@
 // A button that goes away at the first click leaves the second to land on whatever was behind it.
-import test_tabs { BrowserTab, role, wait }
+import test_tabs { BrowserTab, css, role, wait }
 import vectors { vec2 }
 import ./playing {
-  Pointer, bite, buttons_by_tab, open_game, press_spot, press_twice, spot_of, text_of, tongue,
-  wait_for_the_chorus, wait_for_the_third_miss, win_the_first_tongue,
+  Pointer, bite, buttons_by_tab, is_running, open_game, press_spot, press_twice, spot_of, text_of,
+  tongue, wait_for_the_chorus, wait_for_the_third_miss, watch_a_win, win_the_first_tongue,
 }
 
 with test_tabs
@@ -50,6 +50,8 @@ fn start_show_me(tab: BrowserTab, keys: [Str]) {
   for key in keys { tab.press(key) }
 }
 
+fn are_keys_stranded(tab: BrowserTab) -> Bool { is_running(tab) and not tab.is_focused(tongue) }
+
 fn is_tongue_untouched(tab: BrowserTab) -> Bool {
   if tab.is_visible(role(:dialog)) { tab.press("escape") }
   if tab.is_visible("Carry on") { tab.press("p") }
@@ -57,7 +59,7 @@ fn is_tongue_untouched(tab: BrowserTab) -> Bool {
   tab.is_visible("Take a bite") or text_of(tab, ".advice").starts_with("The bandleader")
 }
 
-test "no button's double click or double tap spills yogurt or takes over from the bandleader" {
+test "no button's double click or tap spills yogurt, ends Show me or strands the keys" {
   set_time_limit(600s)
   (width, height, pointer) = each((1366, 768, Pointer.mouse), (390, 664, Pointer.finger))
   tab = open_game()
@@ -71,7 +73,9 @@ test "no button's double click or double tap spills yogurt or takes over from th
     for button in buttons {
       start_show_me(tab, keys)
       press_twice(tab, spot_of(tab, button), pointer)
-      if not is_tongue_untouched(tab) { culprits.push("{button} after {keys.join(" ")}") }
+      if are_keys_stranded(tab) or not is_tongue_untouched(tab) {
+        culprits.push("{button} after {keys.join(" ")}")
+      }
     }
   }
 
@@ -152,4 +156,27 @@ test "after a double click on Carry on, Space presses on the tongue and not on t
       expect not has_spoon(tab)
     }
   }
+}
+
+test "wherever on Carry on or Got it a double click lands, the keys end up on the tongue" {
+  set_time_limit(300s)
+  tab = watch_a_win("Jalapeño")
+  var strandings = List<Text>()
+  for (width, height) in [(320, 568), (390, 664), (1280, 800)] {
+    tab.resize(width, height)
+    for (key, button) in [("p", "Carry on"), ("?", "Got it")] {
+      for pointer in Pointer.all {
+        for across in [-0.4, 0.0, 0.4] {
+          tab.press_in(tongue, key)
+          wait(500ms)
+          spot = spot_of(tab, button) + vec2(across * tab.bounding_box(button).width, 0.0)
+          press_twice(tab, spot, pointer)
+          expect is_running(tab) and tab.is_visible("Full chorus!")
+          if are_keys_stranded(tab) { strandings.push(tab.name_of(css(":focus"))) }
+        }
+      }
+    }
+  }
+
+  expect strandings == []
 }

@@ -1,7 +1,7 @@
 // Whatever a player presses, a round that runs on afterward can be played by keyboard.
 import test_tabs { BrowserTab, css, role, wait }
 import ./commands
-import ./playing { buttons_by_tab, open_game, text_of, tongue }
+import ./playing { buttons_by_tab, is_running, open_game, text_of, tongue }
 
 with test_tabs
 
@@ -27,8 +27,6 @@ fn start_with_the_spoon(tab: BrowserTab, is_paused: Bool = false) {
   tab.press("y")
   if is_paused { tab.press("p") }
 }
-
-fn is_running(tab: BrowserTab) -> Bool { tab.count(css(".water:enabled")) == 1 }
 
 fn is_ready_to_play(tab: BrowserTab) -> Bool {
   tab.is_focused(tongue) and text_of(tab, "#sparks") == "1,000 sparks"

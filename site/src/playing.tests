@@ -31,6 +31,8 @@ pub fn point_at(tab: BrowserTab, point: Point) {
   tab.point_at(tongue, pixel.x, pixel.y)
 }
 
+pub fn is_running(tab: BrowserTab) -> Bool { tab.count(css(".water:enabled")) == 1 }
+
 pub fn buttons_by_tab(tab: BrowserTab) -> List<Text> {
   var names: List<Text> = ["Jalapeño"]
   tab.focus(names[0])
@@ -54,11 +56,16 @@ pub fn spot_of(tab: BrowserTab, button: Str) -> Point {
   vec2(box.x + box.width / 2.0, box.y + box.height / 2.0)
 }
 
-// Clicks or taps whatever is at this spot in the window.
-pub fn press_spot(tab: BrowserTab, spot: Point, pointer: Pointer) {
+// The element that takes a press at this spot in the window, and how far into it that is.
+fn layer_at(tab: BrowserTab, spot: Point) -> (Text, F64, F64) {
   layer = if tab.is_visible(role(:dialog)) { role(:dialog) } else { css("html") }
   box = tab.bounding_box(layer)
-  (x, y) = (spot.x - box.x, spot.y - box.y)
+  (layer, spot.x - box.x, spot.y - box.y)
+}
+
+// Clicks or taps whatever is at this spot.
+pub fn press_spot(tab: BrowserTab, spot: Point, pointer: Pointer) {
+  (layer, x, y) = layer_at(tab, spot)
   match pointer {
     :mouse => {
       tab.point_at(layer, x, y)
@@ -72,11 +79,19 @@ pub fn press_spot(tab: BrowserTab, spot: Point, pointer: Pointer) {
   }
 }
 
-// The second half lands on whatever the first has left there.
+// The second half lands on whatever the first has left there. A mouse's two presses would each
+// count as a first click, so it takes the tab's own step.
 pub fn press_twice(tab: BrowserTab, spot: Point, pointer: Pointer) {
-  press_spot(tab, spot, pointer)
+  if pointer == :mouse {
+    (layer, x, y) = layer_at(tab, spot)
+    tab.point_at(layer, x, y)
+    tab.double_click(layer)
+    return
+  }
+
+  press_spot(tab, spot, :finger)
   wait(150ms)
-  press_spot(tab, spot, pointer)
+  press_spot(tab, spot, :finger)
 }
 
 pub fn glide(tab: BrowserTab, from: Point, to: Point) {

@@ -201,7 +201,9 @@ the arrows and Space work on the tongue. If a key did it, the tongue also scroll
 
 - **Only tested:** All of that, for every button by mouse, finger, Enter and Space. The same tests
   see that the press which works a button doesn't press on the tongue, and that Tab reaches every
-  button.
+  button. So is that a double click or tap leaves the keys on the tongue, even where its second half
+  lands on another button. It's Stet that keeps that half from working the other button, which it
+  does for a finger that strays 20 pixels, but not 30.
 
 ### A button's second click never presses on the tongue
 

@@ -113,9 +113,20 @@ pub action give_keys_to_tongue(may_scroll: Bool = true) {
   }
 }
 
+// A press moves the focus even if no click follows, and Stet drops the click on a button that has
+// just taken another's place.
+action give_keys_after_press() {
+  restart if running
+
+  // Any click comes first, since it may stop the round.
+  await sleep(0ms)
+  give_keys_to_tongue(may_scroll: false)
+}
+
 // A click's `detail` is 0 if a key made it. The tongue mustn't scroll under a finger or a mouse.
 pub fn listen_for_clicks() {
   document.on_click(click => give_keys_to_tongue(may_scroll: click.detail == 0))
+  document.on_mouseup(_ => give_keys_after_press())
 
   // A tap's click may be some way from the finger, but its release isn't. Capturing lets this hear
   // the help too.

@@ -1,7 +1,7 @@
 // Whatever a player presses, a round that runs on afterward can be played by keyboard.
 import test_tabs { BrowserTab, css, role, wait }
 import ./commands
-import ./playing { buttons_by_tab, is_running, open_game, text_of, tongue }
+import ./playing { bite, buttons_by_tab, is_running, open_game, open_on_a_phone, text_of, tongue }
 
 with test_tabs
 
@@ -92,4 +92,35 @@ test "the tongue scrolls into view for a keyboard, but not under a finger or a m
   expect top < -100.0
   work(tab, "Water", way)
   expect tab.bounding_box(tongue).y.round() == if way is :click | :tap { top } else { 0.0 }
+}
+
+fn top_of_tongue(tab: BrowserTab) -> F64 { tab.bounding_box(tongue).y.round() }
+
+fn is_tongue_in_view(tab: BrowserTab) -> Bool {
+  top_of_tongue(tab) >= 0.0 and top_of_tongue(tab) + tab.bounding_box(tongue).height <= 568.0
+}
+
+fn scroll_down_to(tab: BrowserTab, pixels: F64) {
+  for distance in [-2000.0, pixels] {
+    tab.scroll_by(css("html"), 0.0, distance)
+    wait(500ms)
+  }
+
+  expect not is_tongue_in_view(tab)
+}
+
+test "P and W bring the whole tongue into view though it has the keys, and a tap doesn't" {
+  set_time_limit(120s)
+  tab = open_on_a_phone("Jalapeño")
+  bite(tab)
+  for keys in ["pp", "w"] {
+    scroll_down_to(tab, 300.0)
+    for key in keys.chars { tab.press("{key}") }
+    expect is_running(tab) and is_tongue_in_view(tab)
+  }
+
+  scroll_down_to(tab, 300.0)
+  tab.tap("Water")
+  wait(500ms)
+  expect top_of_tongue(tab) == -235.0
 }

@@ -1,7 +1,11 @@
 // Whatever a player presses, a round that runs on afterward can be played by keyboard.
 import test_tabs { BrowserTab, css, role, wait }
+import vectors { vec2 }
 import ./commands
-import ./playing { bite, buttons_by_tab, is_running, open_game, open_on_a_phone, text_of, tongue }
+import ./playing {
+  Pointer, bite, buttons_by_tab, is_running, open_game, open_on_a_phone, press_spot, text_of,
+  tongue,
+}
 
 with test_tabs
 
@@ -123,4 +127,54 @@ test "P and W bring the whole tongue into view though it has the keys, and a tap
   tab.tap("Water")
   wait(500ms)
   expect top_of_tongue(tab) == -235.0
+}
+
+test "any key that starts a round or leaves one running brings the whole tongue into view" {
+  set_time_limit(300s)
+  pixels = each(120.0, 600.0)
+  tab = open_on_a_phone("Jalapeño")
+  var sequences: List<List<Text>> = [["r", "space"], ["p", "p"], ["?", "tab", "enter"]]
+  for command in commands.all { sequences.push([command.keys]) }
+  var culprits = List<Text>()
+  for keys in sequences {
+    start_with_the_spoon(tab)
+    scroll_down_to(tab, pixels)
+    for key in keys { tab.press(key) }
+    if tab.is_visible(role(:dialog)) { tab.press("escape") }
+    if is_running(tab) and not is_tongue_in_view(tab) { culprits.push(keys.join(" ")) }
+  }
+
+  expect culprits == []
+}
+
+test "a button that leaves a round running scrolls to the tongue just if a key works it" {
+  set_time_limit(600s)
+  way = each(Way.click, Way.tap, Way.enter)
+  tab = open_on_a_phone("Jalapeño")
+  tab.set_frame_rate(2)
+  start_with_the_spoon(tab)
+  var culprits = List<Text>()
+  for button in buttons_by_tab(tab) + ["Take a bite"] {
+    tab.press("r")
+    if button != "Take a bite" { start_with_the_spoon(tab) }
+    scroll_down_to(tab, 120.0)
+    tab.hover(button)
+    top = top_of_tongue(tab)
+    work(tab, button, way)
+    if tab.is_visible(role(:dialog)) { work(tab, "Got it", way) }
+    is_right = if way == :enter { is_tongue_in_view(tab) } else { top_of_tongue(tab) == top }
+    if is_running(tab) and not is_right { culprits.push(button) }
+  }
+
+  expect culprits == []
+}
+
+test "a click or a tap outside the help scrolls nothing, though a key opened it" {
+  set_time_limit(120s)
+  tab = open_on_a_phone("Jalapeño")
+  bite(tab)
+  scroll_down_to(tab, 300.0)
+  tab.press("?")
+  press_spot(tab, vec2(4.0, 300.0), each(Pointer.all))
+  expect is_running(tab) and top_of_tongue(tab) == -235.0
 }

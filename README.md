@@ -196,14 +196,16 @@ never ends a round or refuses a move.
 
 ### A running round gets the keys back
 
-After any click, button or shortcut that leaves the round running, and after the help closes on one,
-the arrows and Space work on the tongue. If a key did it, the tongue also scrolls into view.
+After any click, double click, button or shortcut that leaves the round running, and after the help
+closes on one, the arrows and Space work on the tongue. If a key did it, the whole tongue also scrolls
+into view. A click or a tap scrolls nothing, except that a new pepper brings the top of the page into
+view, and an encore its scoreboard. Steering with the arrows and Space scrolls nothing either.
 
 - **Only tested:** All of that, for every button by mouse, finger, Enter and Space. The same tests
   see that the press which works a button doesn't press on the tongue, and that Tab reaches every
-  button. So is that a double click or tap leaves the keys on the tongue, even where its second half
-  lands on another button. It's Stet that keeps that half from working the other button, which it
-  does for a finger that strays 20 pixels, but not 30.
+  button.
+- Where the second half of a double click lands on a button that has just appeared, Stet drops it.
+  A finger that lands 30 pixels from its first tap does work that button.
 
 ### A button's second click never presses on the tongue
 

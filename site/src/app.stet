@@ -17,7 +17,7 @@ with Speaker = BrowserSpeaker {}
 claim never uses Round.spoon_yogurt except [hand.finish_press]
 
 view Page() {
-  <main class="game light" on.keydown={commands.hear(event)} on.mount={hand.listen_for_clicks()}>
+  <main class="game light" on.keydown={commands.hear(event)} on.mount={hand.listen_to_the_page()}>
     <div class="wing">
       <h1 class="panel">
         <small>"The "</small><span>"Chili "</span><span>"Alarm "</span><span>"Band"</span>

@@ -23,8 +23,11 @@ type Grip = lifted | pointer(id: Int) | space_bar
 var grip = Grip.lifted
 var held_keys = Set<Text>()
 var is_in_sight = false
-var button_click: Click? = none
 var position: Point = vec2(F64(tongue.middle), F64(tongue.root + tongue.tip) / 2.0)
+var button_click: Click? = none
+
+// Whether a key has been pressed since the last click or tap.
+var is_using_keys = true
 
 pub live cursor: Cursor = if game.leader is some(leader) and not game.has_spoon {
   :bandleader(leader.hand)
@@ -103,14 +106,18 @@ pub fn toggle_spoon() {
 }
 
 // A round doesn't wait for the player to find the tongue again after using a button.
-pub action give_keys_to_tongue(may_scroll: Bool = true) {
+pub action give_keys_to_tongue() {
   restart if running
 
   // Nothing behind the help can take the focus until it has gone.
   await next_draw()
-  if game.is_under_way {
-    document.element("canvas#tongue").focus(prevent_scroll: not may_scroll)
-  }
+  if not game.is_under_way { return }
+
+  canvas = document.element("canvas#tongue")
+  canvas.focus(prevent_scroll: true)
+
+  // The page mustn't move under a finger or a mouse.
+  if @is_using_keys { canvas.scroll_into_view(block: :nearest) }
 }
 
 // A press moves the focus even if no click follows, and Stet drops the click on a button that has
@@ -120,21 +127,23 @@ action give_keys_after_press() {
 
   // Any click comes first, since it may stop the round.
   await sleep(0ms)
-  give_keys_to_tongue(may_scroll: false)
+  give_keys_to_tongue()
 }
 
-// A click's `detail` is 0 if a key made it. The tongue mustn't scroll under a finger or a mouse.
-pub fn listen_for_clicks() {
-  document.on_click(click => give_keys_to_tongue(may_scroll: click.detail == 0))
+pub fn listen_to_the_page() {
+  document.on_click(_ => give_keys_to_tongue())
   document.on_mouseup(_ => give_keys_after_press())
 
-  // A tap's click may be some way from the finger, but its release isn't. Capturing lets this hear
-  // the help too.
-  document.on_pointerup(event => remember(event), capture: true)
+  // These capture their events, so that they hear the help too.
+  document.on_keydown(key => if not key.repeat { @is_using_keys = true }, capture: true)
+  document.on_pointerup(event => hear_release(event), capture: true)
 }
 
-// A click outside the help closes it, so that counts as one on a button.
-fn remember(event: browser.PointerEvent) {
+// A tap's click may be some way from the finger, but its release isn't.
+fn hear_release(event: browser.PointerEvent) {
+  @is_using_keys = false
+
+  // A click outside the help closes it, so that counts as one on a button.
   if event.target_element?.closest("button, dialog") is none { return }
 
   spot = vec2(event.client_x, event.client_y)
@@ -156,6 +165,7 @@ pub fn key_down(event: KeyEvent) {
 fn press_space() {
   if not game.round.is_bitten {
     game.bite()
+    give_keys_to_tongue()
   } else if game.is_under_way and @grip == :lifted {
     @grip = :space_bar
     move_to(@position)

@@ -45,10 +45,7 @@ view BiteButton() {
     class="plain bite"
     style.left="{100.0 * place.x / picture_width}%"
     style.top="{100.0 * place.y / picture_height}%"
-    on.click={
-      game.bite()
-      Window.focus("tongue")
-    }
+    on.click={game.bite()}
   >
     <Chili pepper={game.round.pepper}/>
     <span>"Take a bite"</span>

@@ -172,10 +172,12 @@ Before the win, the advice names the first numb, crowded ring in the band's list
 names the first that the open call wants. Any other numb ring has no effect on it, so that holds back
 neither the call's words nor the warning.
 
-- **Proved:** In an encore, the advice never calls a player numb unless a call is open and includes
-  that player. It names the first such ring, unless the spoon is in hand, the bandleader is playing, a
-  bar is under way or the game is lost. With none to name, it gives the call or the warning.
-- **Only tested:** The rest of its words, and that the page shows it.
+- **Proved:** In an encore, the advice never begins by calling a player numb unless a call is open
+  and includes that player. It names the first ring that it should, and in an encore with none it
+  gives the call or the warning. Both give way just to the spoon, the bandleader, a bar that's under
+  way, and the end of the round or the encore.
+- **Only tested:** The words of the call, the rest of those for a numb ring, and that the page shows
+  them.
 
 ### The page warns when sparks run short
 
@@ -199,11 +201,12 @@ never ends a round or refuses a move.
 After any click, double click, button or shortcut that leaves the round running, and after the help
 closes on one, the arrows and Space work on the tongue. If a key did it, the whole tongue also scrolls
 into view. A click or a tap scrolls nothing, except that a new pepper brings the top of the page into
-view, and an encore its scoreboard. Steering with the arrows and Space scrolls nothing either.
+view, and an encore its scoreboard.
 
 - **Only tested:** All of that, for every button by mouse, finger, Enter and Space. The same tests
   see that the press which works a button doesn't press on the tongue, and that Tab reaches every
   button.
+- Steering with the arrows and Space isn't a shortcut, and scrolls nothing.
 - Where the second half of a double click lands on a button that has just appeared, Stet drops it.
   A finger that lands 30 pixels from its first tap does work that button.
 
@@ -231,6 +234,20 @@ so the scripts in test/ run the built page in Chromium, and render its sound on 
 Nothing tests a real audio device. test/wiped_canvas.py checks that the picture comes back after the
 browser resets its graphics, and test/herd_count.py that the hand's number counts the sparks that are
 drawn in its circle.
+
+## Limits
+
+- **Water or a drag in the chorus's last beat** still wins, but Encore again puts the sparks back
+  where that left them. So those rings start each later encore silent, until a new bite.
+- **Yogurt's cost lasts into later encores.** A ring whose herd it took starts each of them silent.
+- **Letting go of the spoon off the tongue doesn't call it off.** If the press began on the tongue,
+  the yogurt lands on the nearest edge.
+- **Yogurt in the chorus can withdraw the encore.** If it leaves fewer sparks than the rings need,
+  "Encore" goes, and nothing warns of that or says why.
+- **In a very short window, the scoreboard runs off the top.** At 640 by 280 it does during a pause,
+  and at 568 by 232 during play too. It fits at 568 by 320.
+- **With a large browser font, a phone's page is wider than its screen.** At 320 wide, letters of 20
+  pixels push the help's button partly off the edge, and 24 wholly.
 
 ## Choices where the brief was silent
 

@@ -146,6 +146,7 @@ fn hear_release(event: browser.PointerEvent) {
   // A click outside the help closes it, so that counts as one on a button.
   if event.target_element?.closest("button, dialog") is none { return }
 
+  // The browser's own `time_stamp` wouldn't follow a page test's clock, as a handler's does.
   spot = vec2(event.client_x, event.client_y)
   @button_click = Click { spot, time_stamp: window.performance.now() }
 }

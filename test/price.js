@@ -64,9 +64,11 @@ async function pressAt(x, y) {
 
 const toggleSpoon = () => click(".remedies [aria-pressed]")
 
-// No time passes meanwhile.
-async function sweep(points) {
+// No time passes meanwhile. This scrolls the picture's top `hidden` units out of the window, and does
+// so last, since a script's click brings the tongue into view as a key does.
+async function sweep(points, hidden = 0) {
   await toggleSpoon()
+  scrollBy(0, inWindow(0, hidden)[1])
   const spoons = []
   for (const [x, y] of points) {
     point("pointermove", x, y)
@@ -75,14 +77,16 @@ async function sweep(points) {
     spoons.push({ middle: inWindow(x, y), price: box })
   }
 
-  await toggleSpoon()
   const signs = [...document.querySelectorAll(".signs > *")]
-  return {
+  const seen = {
     title: find(".signs h2, .scoreboard")?.innerText.split(/\s\d/)[0] ?? "none",
     signs: signs.map(sign => edges(sign.getBoundingClientRect())),
     picture: edges(find("#tongue").getBoundingClientRect()),
     spoons,
   }
+
+  await toggleSpoon()
+  return seen
 }
 
 async function perform() {
@@ -94,9 +98,7 @@ async function perform() {
   await click(".toolbar .primary")
 
   const sweeps = []
-  scrollBy(0, inWindow(0, 500)[1])
-  sweeps.push(await sweep(points))
-  scrollTo(0, 0)
+  sweeps.push(await sweep(points, 500))
   await waitFor(".encore")
   sweeps.push(await sweep(points))
   await click(".encore")

@@ -1,5 +1,5 @@
 import test_tabs { role, wait }
-import ./playing { big_drum, bite, drag, lower_flock, open_game, text_of, tongue }
+import ./playing { big_drum, bite, drag, has_spoon, lower_flock, open_game, text_of, tongue }
 
 with test_tabs
 
@@ -57,7 +57,7 @@ test "starting over ends a pause, and puts the spoon back" {
   tab.click("Take a bite")
   for key in ["y", "p", "r"] { tab.press(key) }
   tab.click("Take a bite")
-  expect tab.is_enabled("Yogurt") and tab.attribute("Yogurt", "aria-pressed") == "false"
+  expect tab.is_enabled("Yogurt") and not has_spoon(tab)
 }
 
 test "the help explains the encore and lists its key, and a phone can reach the end of it" {

@@ -2,13 +2,11 @@
 import test_tabs { BrowserTab, css, role, wait }
 import vectors { vec2 }
 import ./playing {
-  Pointer, bite, buttons_by_tab, is_running, open_game, press_spot, press_twice, spot_of, text_of,
-  tongue, wait_for_the_chorus, wait_for_the_third_miss, watch_a_win, win_the_first_tongue,
+  Pointer, bite, buttons_by_tab, has_spoon, is_running, open_game, press_spot, press_twice, spot_of,
+  text_of, tongue, wait_for_the_chorus, wait_for_the_third_miss, watch_a_win, win_the_first_tongue,
 }
 
 with test_tabs
-
-fn has_spoon(tab: BrowserTab) -> Bool { tab.attribute("Yogurt", "aria-pressed") == "true" }
 
 test "a double click on Got it keeps the yogurt on the spoon, and a click a second later drops it" {
   set_time_limit(120s)

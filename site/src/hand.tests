@@ -1,7 +1,7 @@
 import test_tabs { BrowserTab, css, wait }
 import ./playing {
-  big_drum, bite, color_at, drag, glide, lower_flock, on_screen, open_game, point_at, shows_herd,
-  text_of, tongue,
+  big_drum, bite, click_at, color_at, drag, glide, has_spoon, lower_flock, on_screen, open_game,
+  shows_herd, text_of, tongue,
 }
 
 with test_tabs
@@ -156,11 +156,9 @@ test "a press empties the spoon right up to the tongue's hem, and nowhere else i
   var wrong = List<(F64, F64)>()
   for y in [20.0, 100.0, 165.0, 185.0, 625.0, 870.0, 970.0, 990.0] {
     for x in [60.0, 82.0, 185.0, 430.0, 675.0, 778.0, 800.0] {
-      if tab.attribute("Yogurt", "aria-pressed") == "false" { tab.press("y") }
-      point_at(tab, vec2(x, y))
-      tab.pointer_down()
-      tab.pointer_up()
-      has_fallen = tab.attribute("Yogurt", "aria-pressed") == "false"
+      if not has_spoon(tab) { tab.press("y") }
+      click_at(tab, vec2(x, y))
+      has_fallen = not has_spoon(tab)
       is_on_tongue = y > 175.0 and vec2(x - 430.0, max(y - 625.0, 0.0)).length() < 355.0
       if has_fallen != is_on_tongue { wrong.push((x, y)) }
     }

@@ -22,6 +22,13 @@ pub fn bite(tab: BrowserTab) {
   wait(1500ms)
 }
 
+// This leaves the sparks as `bite` does, but in a round that began with Show me.
+pub fn take_over_at_once(tab: BrowserTab) {
+  tab.click("Show me")
+  tab.click(tongue)
+  wait(1500ms)
+}
+
 pub fn on_screen(tab: BrowserTab, point: Point) -> Point {
   point * (tab.bounding_box(tongue).width / 860.0)
 }
@@ -31,7 +38,19 @@ pub fn point_at(tab: BrowserTab, point: Point) {
   tab.point_at(tongue, pixel.x, pixel.y)
 }
 
+pub fn click_at(tab: BrowserTab, point: Point) {
+  point_at(tab, point)
+  tab.pointer_down()
+  tab.pointer_up()
+}
+
 pub fn is_running(tab: BrowserTab) -> Bool { tab.count(css(".water:enabled")) == 1 }
+
+pub fn has_spoon(tab: BrowserTab) -> Bool {
+  is_pressed = tab.attribute("Yogurt", "aria-pressed")
+  expect is_pressed == "true" or is_pressed == "false"
+  is_pressed == "true"
+}
 
 pub fn buttons_by_tab(tab: BrowserTab) -> List<Text> {
   var names: List<Text> = ["Jalapeño"]
@@ -115,6 +134,12 @@ pub fn color_at(tab: BrowserTab, point: Point) -> TestColor {
   tab.color_at(tongue, pixel.x, pixel.y)
 }
 
+// How far the color at a point is from a dye's red, green and blue, all told.
+pub fn dye_gap(tab: BrowserTab, point: Point, dye: (Int, Int, Int)) -> Int {
+  color = color_at(tab, point)
+  (color.r - dye.0).abs() + (color.g - dye.1).abs() + (color.b - dye.2).abs()
+}
+
 // Cloth shows between the sparks of a herd, so this takes an average. Bare cloth has a red of 30.
 pub fn shows_herd(tab: BrowserTab, point: Point) -> Bool {
   center = on_screen(tab, point)
@@ -141,9 +166,7 @@ pub fn crowd_the_touchy_whistle(tab: BrowserTab) {
 
 pub fn spoon_onto(tab: BrowserTab, point: Point) {
   tab.click("Yogurt")
-  point_at(tab, point)
-  tab.pointer_down()
-  tab.pointer_up()
+  click_at(tab, point)
 }
 
 // This is for the first tongue.
@@ -173,10 +196,11 @@ pub fn watch_a_win(pepper: Str) -> BrowserTab {
   tab
 }
 
-pub fn win_the_first_tongue() -> BrowserTab {
+// `begin` has to leave the sparks settled, as `bite` does.
+pub fn win_the_first_tongue(begin: fn(BrowserTab) = bite) -> BrowserTab {
   tab = open_on_a_phone("Jalapeño")
   tab.set_frame_rate(10)
-  bite(tab)
+  begin(tab)
   crowd_every_ring(tab)
   wait_for_the_chorus(tab)
   tab

@@ -1,6 +1,6 @@
 import test_tabs { BrowserTab, css, wait }
 import ../pepper { Pepper, Seat }
-import ../playing { color_at, text_of, tongue, watch_a_win }
+import ../playing { dye_gap, text_of, tongue, watch_a_win }
 
 with test_tabs
 
@@ -8,8 +8,7 @@ const green = (94, 224, 138)
 const white = (255, 244, 220)
 
 fn is_dyed(tab: BrowserTab, seat: Seat, across: F64, down: F64, dye: (Int, Int, Int)) -> Bool {
-  color = color_at(tab, seat.ring().center + vec2(across, down))
-  (color.r - dye.0).abs() + (color.g - dye.1).abs() + (color.b - dye.2).abs() < 40
+  dye_gap(tab, seat.ring().center + vec2(across, down), dye) < 40
 }
 
 // What a ring seems to say, going by its hoop, its stroke and the patch behind its word.

@@ -1,7 +1,7 @@
 import test_tabs { BrowserTab, becomes_true, wait }
 import ../pepper { Pepper }
 import ../plane { Circle }
-import ../playing { bite, color_at, drag, open_game, text_of }
+import ../playing { bite, color_at, drag, dye_gap, open_game, text_of }
 
 with test_tabs
 
@@ -17,9 +17,8 @@ const cold_ash = (98, 107, 150)
 fn shows(tab: BrowserTab, ring: Circle, inset: F64, dye: (Int, Int, Int)) -> Bool {
   var matches = 0
   for i in 0..97 {
-    color = color_at(tab, ring.center + direction(F64(i * 37) / 97.0) * (ring.radius - inset))
-    gap = (color.r - dye.0).abs() + (color.g - dye.1).abs() + (color.b - dye.2).abs()
-    if gap <= 24 { matches += 1 }
+    point = ring.center + direction(F64(i * 37) / 97.0) * (ring.radius - inset)
+    if dye_gap(tab, point, dye) <= 24 { matches += 1 }
     if matches == 5 { return true }
   }
 

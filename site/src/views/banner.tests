@@ -1,7 +1,7 @@
 import test_tabs { BrowserTab, becomes_true, css, wait }
 import vectors { vec2 }
 import ../playing {
-  big_drum, bite, color_at, crowd_every_ring, open_game, spoon_onto, text_of, tongue,
+  big_drum, bite, color_at, crowd_every_ring, open_game, spoon_onto, take_over_at_once, text_of,
 }
 
 with test_tabs
@@ -69,9 +69,7 @@ test "a win replaces only a slower time, and keeps what another tab saved meanwh
 test "a round that's taken over from the bandleader sets no best time" {
   set_time_limit(120s)
   tab = open_game()
-  tab.click("Show me")
-  tab.click(tongue)
-  wait(1500ms)
+  take_over_at_once(tab)
   crowd_every_ring(tab)
   tab.set_frame_rate(4)
   expect becomes_true(4s, () => tab.is_visible("Full chorus!"))

@@ -2,8 +2,8 @@ import test_tabs { becomes_true, wait }
 import vectors { vec2 }
 import ../plane { direction }
 import ../playing {
-  big_drum, bite, color_at, crowd_the_touchy_whistle, drag, lower_flock, open_game, spoon_onto,
-  text_of, tongue, touchy_whistle, whistle_caption,
+  big_drum, bite, color_at, crowd_the_touchy_whistle, drag, has_spoon, lower_flock, open_game,
+  spoon_onto, text_of, tongue, touchy_whistle, whistle_caption,
 }
 
 with test_tabs
@@ -33,7 +33,7 @@ test "yogurt rescues a numb ring at the price of its herd, one spoonful at a tim
     and color_at(tab, touchy_whistle + vec2(47.0, 0.0)).b > 200
   left = text_of(tab, "#sparks b").to_int() else panic("fewer than 1,000 has no comma")
   expect 750 < left <= 930
-  expect tab.attribute("Yogurt", "aria-pressed") == "false"
+  expect not has_spoon(tab)
 }
 
 test "a dollop is drawn as large as the circle in which it puts out sparks" {

@@ -2,21 +2,20 @@ import test_tabs { BrowserTab, becomes_true, css, wait }
 import vectors { vec2 }
 import ../pepper { Pepper }
 import ../playing {
-  big_drum, bite, crowd_every_ring, on_screen, open_on_a_phone, scoreboard, spoon_onto, text_of,
-  tongue, wait_for_the_chorus, wait_for_the_third_miss, watch_a_win, win_the_first_tongue,
+  bite, on_screen, open_on_a_phone, scoreboard, spoon_onto, take_over_at_once, text_of, tongue,
+  wait_for_the_chorus, wait_for_the_third_miss, watch_a_win, win_the_first_tongue,
 }
 
 with test_tabs
 
 test "E starts the encore only from the chorus's sign, and the keys work at once" {
   set_time_limit(120s)
-  tab = open_on_a_phone("Jalapeño")
-  tab.set_frame_rate(10)
-  tab.press("e")
-  bite(tab)
-  tab.press("e")
-  crowd_every_ring(tab)
-  wait_for_the_chorus(tab)
+  tab = win_the_first_tongue(begin: fresh => {
+    fresh.press("e")
+    bite(fresh)
+    fresh.press("e")
+  })
+
   for key in ["p", "e", "p"] { tab.press(key) }
   wait(2s)
   expect scoreboard(tab) == "" and text_of(tab, ".caption") == "In chorus | In chorus | In chorus"
@@ -94,13 +93,7 @@ test "the bandleader plays the encore after its own win, until a press on the to
 
 test "the encore is the player's after taking over a round and winning it" {
   set_time_limit(120s)
-  tab = open_on_a_phone("Jalapeño")
-  tab.set_frame_rate(10)
-  tab.click("Show me")
-  tab.click(tongue)
-  wait(1500ms)
-  crowd_every_ring(tab)
-  wait_for_the_chorus(tab)
+  tab = win_the_first_tongue(begin: take_over_at_once)
   tab.press("e")
   wait(700ms)
   expect text_of(tab, ".advice").starts_with("The dancers call for")

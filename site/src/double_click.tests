@@ -24,6 +24,16 @@ test "a double click on Got it keeps the yogurt on the spoon, and a click a seco
   expect text_of(tab, "#sparks") != "1,000 sparks" and not has_spoon(tab)
 }
 
+test "a double click on Carry on spills no yogurt" {
+  set_time_limit(120s)
+  tab = open_game()
+  tab.click("Cayenne")
+  bite(tab)
+  for key in ["y", "p"] { tab.press(key) }
+  tab.double_click("Carry on")
+  expect text_of(tab, "#sparks") == "1,000 sparks" and tab.is_enabled("Yogurt")
+}
+
 test "the bandleader plays on and wins after a double click on Carry on or Got it" {
   set_time_limit(120s)
   (width, height, pointer) = each((1280, 800, Pointer.mouse), (390, 664, Pointer.finger))

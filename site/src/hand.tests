@@ -1,7 +1,8 @@
-import test_tabs { BrowserTab, css, wait }
+// The hand under a mouse or a finger. keys.tests has the keyboard.
+import test_tabs { wait }
 import ./playing {
   big_drum, bite, click_at, color_at, drag, glide, has_spoon, lower_flock, on_screen, open_game,
-  shows_herd, text_of, tongue,
+  shows_herd, shows_spoon, text_of, tongue,
 }
 
 with test_tabs
@@ -61,92 +62,6 @@ test "a press just after a release starts a new ripple, and leaves the last herd
   drag(tab, vec2(380.0, 470.0), vec2(215.0, 340.0))
   wait(700ms)
   expect text_of(tab, ".is-playing b") == "Big drum | Iron bell"
-}
-
-// On the first tongue, this takes a herd from where the hand starts to the big drum.
-fn herd_down_by_keys(tab: BrowserTab) {
-  tab.key_down("space")
-  wait(100ms)
-  tab.key_down("down")
-  wait(500ms)
-  tab.key_up("down")
-  wait(200ms)
-  tab.key_up("space")
-  wait(600ms)
-}
-
-test "the arrows and the space bar drag a herd" {
-  set_time_limit(120s)
-  tab = open_game()
-  bite(tab)
-  herd_down_by_keys(tab)
-  expect text_of(tab, ".is-playing b") == "Big drum"
-}
-
-test "the keys herd after Carry on" {
-  set_time_limit(120s)
-  tab = open_game()
-  bite(tab)
-  for key in ["p", "tab", "enter"] { tab.press(key) }
-  herd_down_by_keys(tab)
-  expect text_of(tab, "#playing") == "1 of 3 playing"
-}
-
-test "the keys herd after Resume, and don't pause again" {
-  set_time_limit(120s)
-  tab = open_game()
-  bite(tab)
-  for button in ["Pause", "Resume"] { tab.click(button) }
-  herd_down_by_keys(tab)
-  expect text_of(tab, "#playing") == "1 of 3 playing" and tab.is_visible("Pause")
-}
-
-test "keys that are held when the focus leaves are let go" {
-  set_time_limit(120s)
-  tab = open_game()
-  bite(tab)
-  tab.key_down("space")
-  tab.key_down("down")
-  tab.focus("Water")
-  wait(500ms)
-  expect shows_herd(tab, vec2(430.0, 625.0)) and not shows_herd(tab, big_drum)
-}
-
-// The spoon's rim is cream.
-fn shows_spoon(tab: BrowserTab, center: Point) -> Bool {
-  wait(200ms)
-  color_at(tab, center - vec2(58.0, 0.0)).g == 244
-}
-
-test "a spoon that's picked up by keyboard shows where it will land" {
-  set_time_limit(120s)
-  tab = open_game()
-  tab.press_in("Take a bite", "enter")
-  tab.press("y")
-  expect shows_spoon(tab, vec2(430.0, 577.5))
-}
-
-test "Space on the Yogurt button takes the spoon, and only the next Space empties it" {
-  set_time_limit(120s)
-  tab = open_game()
-  bite(tab)
-  for key in ["tab", "tab", "space"] { tab.press(key) }
-  middle = vec2(430.0, 577.5)
-  expect shows_spoon(tab, middle) and text_of(tab, "#sparks") == "1,000 sparks"
-  tab.press("space")
-  expect text_of(tab, "#sparks") != "1,000 sparks"
-  wait(100ms)
-  for side in [-49.0, 49.0] { expect color_at(tab, middle + vec2(side, 0.0)).g == 244 }
-}
-
-test "a double click on Carry on spills no yogurt" {
-  set_time_limit(120s)
-  tab = open_game()
-  tab.click("Cayenne")
-  bite(tab)
-  for key in ["y", "p"] { tab.press(key) }
-  tab.double_click("Carry on")
-  expect text_of(tab, "#sparks") == "1,000 sparks" and tab.is_enabled("Yogurt")
 }
 
 test "a press empties the spoon right up to the tongue's hem, and nowhere else in the picture" {

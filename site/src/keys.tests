@@ -1,13 +1,84 @@
-// Whatever a player presses, a round that runs on afterward can be played by keyboard.
+// Playing by keyboard: the arrows and Space work the hand, and whatever a player presses, a round
+// that runs on afterward gets those keys back.
 import test_tabs { BrowserTab, css, role, wait }
 import vectors { vec2 }
 import ./commands
 import ./playing {
-  Pointer, bite, buttons_by_tab, is_running, open_game, open_on_a_phone, press_spot, text_of,
-  tongue,
+  Pointer, big_drum, bite, buttons_by_tab, color_at, is_running, open_game, open_on_a_phone,
+  press_spot, shows_herd, shows_spoon, text_of, tongue,
 }
 
 with test_tabs
+
+// On the first tongue, this takes a herd from where the hand starts to the big drum.
+fn herd_down_by_keys(tab: BrowserTab) {
+  tab.key_down("space")
+  wait(100ms)
+  tab.key_down("down")
+  wait(500ms)
+  tab.key_up("down")
+  wait(200ms)
+  tab.key_up("space")
+  wait(600ms)
+}
+
+test "the arrows and the space bar drag a herd" {
+  set_time_limit(120s)
+  tab = open_game()
+  bite(tab)
+  herd_down_by_keys(tab)
+  expect text_of(tab, ".is-playing b") == "Big drum"
+}
+
+test "the keys herd after Carry on" {
+  set_time_limit(120s)
+  tab = open_game()
+  bite(tab)
+  for key in ["p", "tab", "enter"] { tab.press(key) }
+  herd_down_by_keys(tab)
+  expect text_of(tab, "#playing") == "1 of 3 playing"
+}
+
+test "the keys herd after Resume, and don't pause again" {
+  set_time_limit(120s)
+  tab = open_game()
+  bite(tab)
+  for button in ["Pause", "Resume"] { tab.click(button) }
+  herd_down_by_keys(tab)
+  expect text_of(tab, "#playing") == "1 of 3 playing" and tab.is_visible("Pause")
+}
+
+test "keys that are held when the focus leaves are let go" {
+  set_time_limit(120s)
+  tab = open_game()
+  bite(tab)
+  tab.key_down("space")
+  tab.key_down("down")
+  tab.focus("Water")
+  wait(500ms)
+  expect shows_herd(tab, vec2(430.0, 625.0)) and not shows_herd(tab, big_drum)
+}
+
+test "a spoon that's picked up by keyboard shows where it will land" {
+  set_time_limit(120s)
+  tab = open_game()
+  tab.press_in("Take a bite", "enter")
+  tab.press("y")
+  expect shows_spoon(tab, vec2(430.0, 577.5))
+}
+
+test "Space on the Yogurt button takes the spoon, and only the next Space empties it" {
+  set_time_limit(120s)
+  tab = open_game()
+  bite(tab)
+  for key in ["tab", "tab", "space"] { tab.press(key) }
+  middle = vec2(430.0, 577.5)
+  expect shows_spoon(tab, middle) and text_of(tab, "#sparks") == "1,000 sparks"
+  tab.press("space")
+  expect text_of(tab, "#sparks") != "1,000 sparks"
+  wait(100ms)
+  for side in [-49.0, 49.0] { expect color_at(tab, middle + vec2(side, 0.0)).g == 244 }
+}
 
 type Way = click | tap | enter | space
 

@@ -151,6 +151,12 @@ pub fn shows_herd(tab: BrowserTab, point: Point) -> Bool {
   red / 16 > 90
 }
 
+// The spoon's rim is cream.
+pub fn shows_spoon(tab: BrowserTab, center: Point) -> Bool {
+  wait(200ms)
+  color_at(tab, center - vec2(58.0, 0.0)).g == 244
+}
+
 pub fn text_of(tab: BrowserTab, selector: Str) -> Text { tab.texts(css(selector)).join(" | ") }
 
 // On the cayenne's tongue, this is the ring that lasts for ten beats.

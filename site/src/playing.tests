@@ -2,6 +2,7 @@
 // window's pixels.
 import test_tabs { BrowserTab, TestColor, becomes_true, css, open_tab, role, wait }
 import vectors { vec2 }
+import ./pepper { Pepper }
 import ./plane { Point }
 
 pub const tongue = css("#tongue")
@@ -173,6 +174,11 @@ pub fn crowd_the_touchy_whistle(tab: BrowserTab) {
 pub fn spoon_onto(tab: BrowserTab, point: Point) {
   tab.click("Yogurt")
   click_at(tab, point)
+}
+
+// That leaves too few sparks for every ring.
+pub fn spoon_onto_the_ghosts_herds(tab: BrowserTab) {
+  for seat in Pepper.ghost.seats()[..5] { spoon_onto(tab, seat.ring().center) }
 }
 
 // This is for the first tongue.

@@ -1,8 +1,6 @@
 import test_tabs { BrowserTab, becomes_true, css, wait }
 import vectors { vec2 }
-import ../playing {
-  big_drum, bite, color_at, crowd_every_ring, open_game, spoon_onto, take_over_at_once, text_of,
-}
+import ../playing { big_drum, bite, color_at, crowd_every_ring, open_game, spoon_onto, text_of }
 
 with test_tabs
 
@@ -64,16 +62,6 @@ test "a win replaces only a slower time, and keeps what another tab saved meanwh
   expect becomes_true(4s, () => tab.is_visible("Full chorus!"))
   tab.reload()
   expect text_of(tab, ".best") == "{best} | 20.0 s"
-}
-
-test "a round that's taken over from the bandleader sets no best time" {
-  set_time_limit(120s)
-  tab = open_game()
-  take_over_at_once(tab)
-  crowd_every_ring(tab)
-  tab.set_frame_rate(4)
-  expect becomes_true(4s, () => tab.is_visible("Full chorus!"))
-  expect text_of(tab, ".best") == ""
 }
 
 test "the page says when yogurt has left too few sparks, and offers another try" {

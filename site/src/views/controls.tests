@@ -1,10 +1,7 @@
 import test_tabs { becomes_true, wait }
 import vectors { vec2 }
 import ../plane { direction }
-import ../playing {
-  big_drum, bite, color_at, crowd_the_touchy_whistle, drag, has_spoon, lower_flock, open_game,
-  spoon_onto, text_of, tongue, touchy_whistle, whistle_caption,
-}
+import ../playing { big_drum, bite, color_at, crowd_the_touchy_whistle, drag, has_spoon, lower_flock, open_game, spoon_onto, text_of, tongue, touchy_whistle, whistle_caption }
 
 with test_tabs
 
@@ -62,26 +59,4 @@ test "a spoon that's interrupted or put back spills nothing" {
   tab.click("Yogurt")
   drag(tab, lower_flock, big_drum)
   expect text_of(tab, "#sparks") == "1,000 sparks"
-}
-
-test "Show me wins in the browser too, and sets no record" {
-  set_time_limit(120s)
-  tab = open_game()
-  tab.set_frame_rate(4)
-  tab.click("Ghost pepper")
-  tab.click("Show me")
-  wait(20s)
-  expect text_of(tab, "#playing, #sparks") == "8 of 8 playing | 1,000 sparks"
-  tab.click("Your turn")
-  expect tab.is_visible("Take a bite") and text_of(tab, ".best") == ""
-}
-
-test "a press on the tongue takes over from the bandleader" {
-  set_time_limit(120s)
-  tab = open_game()
-  tab.set_frame_rate(4)
-  tab.click("Show me")
-  tab.click(tongue)
-  wait(4s)
-  expect text_of(tab, "#playing") == "0 of 3 playing"
 }

@@ -1,5 +1,7 @@
 import test_tabs { role, wait }
-import ./playing { big_drum, bite, drag, has_spoon, lower_flock, open_game, text_of, tongue }
+import ./playing {
+  big_drum, bite, drag, has_spoon, is_running, lower_flock, open_game, text_of, tongue,
+}
 
 with test_tabs
 
@@ -49,6 +51,20 @@ test "W gulps water, but not during a pause" {
   tab.press("w")
   wait(1s)
   expect text_of(tab, "#playing") == "0 of 3 playing"
+}
+
+test "a P that's held down pauses once, however often it repeats" {
+  set_time_limit(120s)
+  tab = open_game()
+  bite(tab)
+  tab.key_down("p")
+  for _ in 0..3 {
+    tab.key_repeat("p")
+    expect tab.is_visible("Paused") and not is_running(tab)
+  }
+
+  tab.key_up("p")
+  expect tab.is_visible("Paused")
 }
 
 test "starting over ends a pause, and puts the spoon back" {

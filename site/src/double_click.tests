@@ -2,8 +2,9 @@
 import test_tabs { BrowserTab, css, role, wait }
 import vectors { vec2 }
 import ./playing {
-  Pointer, bite, buttons_by_tab, has_spoon, is_running, open_game, press_spot, press_twice, spot_of,
-  text_of, tongue, wait_for_the_chorus, wait_for_the_third_miss, watch_a_win, win_the_first_tongue,
+  Pointer, bite, buttons_by_tab, has_spoon, is_leader_playing, is_running, open_game, press_spot,
+  press_twice, spot_of, text_of, tongue, wait_for_the_chorus, wait_for_the_third_miss, watch_a_win,
+  win_the_first_tongue,
 }
 
 with test_tabs
@@ -46,7 +47,7 @@ test "the bandleader plays on and wins after a double click on Carry on or Got i
   tab.click(stop)
   wait(1s)
   press_twice(tab, spot_of(tab, carry_on), pointer)
-  expect text_of(tab, ".advice").starts_with("The bandleader")
+  expect is_leader_playing(tab)
   wait_for_the_chorus(tab)
 }
 
@@ -64,7 +65,7 @@ fn is_tongue_untouched(tab: BrowserTab) -> Bool {
   if tab.is_visible(role(:dialog)) { tab.press("escape") }
   if tab.is_visible("Carry on") { tab.press("p") }
   if has_spoon(tab) { tab.press("y") }
-  tab.is_visible("Take a bite") or text_of(tab, ".advice").starts_with("The bandleader")
+  tab.is_visible("Take a bite") or is_leader_playing(tab)
 }
 
 test "no button's double click or tap spills yogurt, ends Show me or strands the keys" {

@@ -29,6 +29,27 @@ test "E starts the encore only from the chorus's sign, and the keys work at once
   expect text_of(tab, ".beats, li:first-child .caption") == "58 beats left | 93 beats"
 }
 
+test "an encore that starts between beats announces call 1, whose beats count down to the last" {
+  set_time_limit(300s)
+  tab = win_the_first_tongue()
+
+  // The chorus is won just before a beat, and a beat is 0.6 seconds.
+  wait(200ms)
+  tab.press("e")
+  for _ in 0..4 {
+    expect text_of(tab, ".advice, .beats") == "60 beats left | Here comes call 1."
+    wait(100ms)
+  }
+
+  wait(100ms)
+  expect text_of(tab, ".advice").starts_with("The dancers call for")
+  tab.press("w")
+  tab.set_frame_rate(4)
+  expect becomes_true(40s, () => text_of(tab, ".beats") == "2 beats left")
+  expect becomes_true(1s, () => text_of(tab, ".beats") != "2 beats left")
+  expect text_of(tab, ".beats") == "1 beat left"
+}
+
 fn wait_for_call(tab: BrowserTab, number: Int) {
   expect becomes_true(1s, () => scoreboard(tab).starts_with("Call {number} "))
 }

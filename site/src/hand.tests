@@ -2,7 +2,7 @@
 import test_tabs { wait }
 import ./playing {
   big_drum, bite, click_at, color_at, drag, glide, has_spoon, lower_flock, on_screen, open_game,
-  shows_herd, shows_spoon, text_of, tongue,
+  point_at, shows_herd, shows_spoon, text_of, tongue,
 }
 
 with test_tabs
@@ -93,4 +93,28 @@ test "a second finger doesn't hide the spoon that the first is aiming" {
   tab.finger_down(tongue, 100.0, 200.0, finger: 2)
   tab.finger_up(finger: 2)
   expect shows_spoon(tab, big_drum)
+}
+
+test "a right click spills no yogurt, and an ordinary one there does" {
+  set_time_limit(120s)
+  tab = open_game()
+  bite(tab)
+  tab.press("y")
+  tab.right_click(tongue)
+  expect text_of(tab, "#sparks") == "1,000 sparks" and has_spoon(tab)
+  tab.click(tongue)
+  expect text_of(tab, "#sparks") != "1,000 sparks" and not has_spoon(tab)
+}
+
+test "a press that began before the spoon was taken spills no yogurt, and the next does" {
+  set_time_limit(120s)
+  tab = open_game()
+  bite(tab)
+  point_at(tab, lower_flock)
+  tab.pointer_down()
+  tab.press("y")
+  tab.pointer_up()
+  expect text_of(tab, "#sparks") == "1,000 sparks" and has_spoon(tab)
+  click_at(tab, lower_flock)
+  expect text_of(tab, "#sparks") != "1,000 sparks" and not has_spoon(tab)
 }

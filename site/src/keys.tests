@@ -4,8 +4,8 @@ import test_tabs { BrowserTab, css, role, wait }
 import vectors { vec2 }
 import ./commands
 import ./playing {
-  Pointer, big_drum, bite, buttons_by_tab, color_at, is_running, open_game, open_on_a_phone,
-  press_spot, shows_herd, shows_spoon, text_of, tongue,
+  Pointer, big_drum, bite, buttons_by_tab, color_at, is_leader_playing, is_running, open_game,
+  open_on_a_phone, press_spot, shows_herd, shows_spoon, text_of, tongue,
 }
 
 with test_tabs
@@ -150,7 +150,7 @@ test "the Space that works Show me doesn't take over from the bandleader, but th
   set_time_limit(120s)
   tab = open_game()
   work(tab, "Show me", :space)
-  expect text_of(tab, ".advice").starts_with("The bandleader")
+  expect is_leader_playing(tab)
   tab.press("space")
   expect text_of(tab, ".advice").starts_with("Press on the sparks")
 }

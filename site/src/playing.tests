@@ -53,6 +53,11 @@ pub fn has_spoon(tab: BrowserTab) -> Bool {
   is_pressed == "true"
 }
 
+// This can't tell while other advice comes first, as the spoon's does.
+pub fn is_leader_playing(tab: BrowserTab) -> Bool {
+  text_of(tab, ".advice").starts_with("The bandleader")
+}
+
 pub fn buttons_by_tab(tab: BrowserTab) -> List<Text> {
   var names: List<Text> = ["Jalapeño"]
   tab.focus(names[0])

@@ -1,8 +1,8 @@
 import test_tabs { BrowserTab, becomes_true, css, wait }
 import vectors { vec2 }
 import ./playing {
-  bite, drag, open_on_a_phone, scoreboard, spoon_onto, text_of, tongue, wait_for_the_chorus,
-  wait_for_the_third_miss,
+  bite, drag, is_leader_playing, open_on_a_phone, scoreboard, spoon_onto, text_of, tongue,
+  wait_for_the_chorus, wait_for_the_third_miss,
 }
 
 const old_times = `{"best_ticks":{"jalapeno":288,"cayenne":216}}`
@@ -127,12 +127,12 @@ test "the bandleader plays after a double click on Encore again, which sets no b
   wait_for_the_third_miss(tab)
   tab.double_click("Encore again")
   expect scoreboard(tab) == "Call 1 | 60 beats left | Score 0 | Misses 0/3"
-  expect text_of(tab, ".advice").starts_with("The bandleader")
+  expect is_leader_playing(tab)
   expect becomes_true(30s, () => scoreboard(tab).contains("Score 1"))
   expect becomes_true(30s, () => text_of(tab, ".advice").starts_with("That's the call!"))
   tab.click(tongue)
   expect becomes_true(3s, () => scoreboard(tab).contains("Score 2"))
-  expect not text_of(tab, ".advice").starts_with("The bandleader")
+  expect not is_leader_playing(tab)
   expect text_of(tab, ".best, .best-encore") == old_times_shown
   expect tab.stored(:local, "records") == old_times
 }

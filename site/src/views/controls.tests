@@ -1,7 +1,10 @@
 import test_tabs { becomes_true, wait }
 import vectors { vec2 }
 import ../plane { direction }
-import ../playing { big_drum, bite, color_at, crowd_the_touchy_whistle, drag, has_spoon, lower_flock, open_game, spoon_onto, text_of, tongue, touchy_whistle, whistle_caption }
+import ../playing {
+  big_drum, bite, color_at, crowd_the_touchy_whistle, drag, has_spoon, lower_flock, open_game,
+  spoon_onto, text_of, tongue, touchy_whistle, whistle_caption,
+}
 
 with test_tabs
 

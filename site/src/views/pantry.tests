@@ -46,3 +46,14 @@ test "a best encore is shown with the best time, and fits beside any pepper" {
     }
   }
 }
+
+test "records that can't be read are left out, and the game still plays" {
+  set_time_limit(120s)
+  tab = open_with_a_best_time()
+  expect tab.texts(css(".best")) == ["7.2 s"]
+  tab.store(:local, "records", "nonsense", is_heard: false)
+  tab.reload()
+  expect tab.count(css(".pantry button")) == 6 and tab.count(css(".best, .best-encore")) == 0
+  tab.click("Take a bite")
+  expect tab.texts(css("#sparks")) == ["1,000 sparks"]
+}

@@ -1,6 +1,8 @@
 import widgets/tooltips
 import ./advice { advice }
 import ./commands
+import ./double_click
+import ./focus
 import ./game
 import ./hand
 import ./music/speaker { BrowserSpeaker, Speaker }
@@ -17,7 +19,7 @@ with Speaker = BrowserSpeaker {}
 claim never uses Round.spoon_yogurt except [hand.finish_press]
 
 view Page() {
-  <main class="game light" on.keydown={commands.hear(event)} on.mount={hand.listen_to_the_page()}>
+  <main class="game light" on.keydown={commands.hear(event)} on.mount={listen_to_the_page()}>
     <div class="wing">
       <h1 class="panel">
         <small>"The "</small><span>"Chili "</span><span>"Alarm "</span><span>"Band"</span>
@@ -36,9 +38,14 @@ view Page() {
   </main>
 }
 
+fn listen_to_the_page() {
+  focus.listen()
+  double_click.listen()
+}
+
 fn close_help() {
   game.show_help(false)
-  hand.give_keys_to_tongue()
+  focus.give_keys_to_tongue()
 }
 
 view Advice() {

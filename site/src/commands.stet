@@ -1,5 +1,6 @@
 // The keyboard's shortcuts.
 import widgets/shortcuts { Command, Listener }
+import ./focus
 import ./game
 import ./hand
 import ./music/playback
@@ -32,5 +33,5 @@ pub fn hear(event: KeyEvent) {
     :help => game.show_help(true)
   }
 
-  hand.give_keys_to_tongue()
+  focus.give_keys_to_tongue()
 }

@@ -31,7 +31,7 @@ test "a press on the tongue takes over from the bandleader" {
 }
 
 // This is to the left of the tongue.
-const lower_lip: Point = vec2(45.0, 420.0)
+const lower_lip: Point = vec2(52.0, 300.0)
 
 test "a click on the lip takes over from the bandleader, except in an encore" {
   set_time_limit(120s)

@@ -1,21 +1,14 @@
 // Where the player's hand is, and whether it's pressing on the cloth.
-import browser
 import vectors { vec2 }
+import ./double_click
+import ./focus
 import ./game
 import ./paint/easel { Cursor }
-import ./plane { Point, distance }
+import ./plane { Point }
 import ./tongue
 
 // In the picture's units a second.
 const arrow_speed = 480.0
-
-// How soon after a click on a button, and how near it, a press is the second half of a double
-// click. A finger seldom lands twice on the very same spot.
-const double_click_ms = 500.0
-const double_click_pixels = 40.0
-
-// `spot` is in the window's pixels, since the click may have scrolled the page.
-data Click { spot: Point, time_stamp: F64 }
 
 // There's one ripple, so a second finger has to wait for the first to lift.
 type Grip = lifted | pointer(id: Int) | space_bar
@@ -24,10 +17,6 @@ var grip = Grip.lifted
 var held_keys = Set<Text>()
 var is_in_sight = false
 var position: Point = vec2(F64(tongue.middle), F64(tongue.root + tongue.tip) / 2.0)
-var button_click: Click? = none
-
-// Whether a key has been pressed since the last click or tap.
-var is_using_keys = true
 
 pub live cursor: Cursor = if game.leader is some(leader) and not game.has_spoon {
   :bandleader(leader.hand)
@@ -59,21 +48,19 @@ fn point_of(event: PointerEvent) -> Point {
   vec2(event.x, event.y) * (tongue.picture_width / max(event.width, 1.0))
 }
 
-// A button that goes away at the first click leaves the second to land on the tongue.
-fn is_second_half(event: PointerEvent) -> Bool {
-  first = @button_click else return false
-  event.time_stamp - first.time_stamp <= double_click_ms
-    and distance(vec2(event.client_x, event.client_y), first.spot) <= double_click_pixels
+// The canvas has the lips on it too, and a press there usually counts as one on the tongue's
+// nearest edge. It doesn't when a stray one would cost something: sparks, or the bandleader's
+// encore. An encore starts from a sign on the lips, so a press there may be meant for the sign that
+// has just gone, even if it's too late for a double click. Show me's button is off the picture, so
+// before the chorus any press takes over.
+fn must_press_on_tongue() -> Bool {
+  game.has_spoon or (game.leader is not none and game.round.encore is not none)
 }
 
 pub fn press(event: PointerEvent) {
   if not game.is_under_way or event.button != 0 or @grip is :pointer(_) { return }
-  if is_second_half(event) { return }
-
-  // The canvas has the lips on it too, and a press there mustn't cost any sparks, or take an encore
-  // from the bandleader.
-  is_leaders_encore = game.leader is not none and game.round.encore is not none
-  if (game.has_spoon or is_leaders_encore) and not tongue.has(point_of(event)) { return }
+  if double_click.is_second_half(event) { return }
+  if must_press_on_tongue() and not tongue.has(point_of(event)) { return }
 
   release()
   @grip = :pointer(event.id)
@@ -105,52 +92,6 @@ pub fn toggle_spoon() {
   game.toggle_spoon()
 }
 
-// A round doesn't wait for the player to find the tongue again after using a button.
-pub action give_keys_to_tongue() {
-  restart if running
-
-  // Nothing behind the help can take the focus until it has gone.
-  await next_draw()
-  if not game.is_under_way { return }
-
-  canvas = document.element("canvas#tongue")
-  canvas.focus(prevent_scroll: true)
-
-  // The page mustn't move under a finger or a mouse.
-  if @is_using_keys { canvas.scroll_into_view(block: :nearest) }
-}
-
-// A press moves the focus even if no click follows, and Stet drops the click on a button that has
-// just taken another's place.
-action give_keys_after_press() {
-  restart if running
-
-  // Any click comes first, since it may stop the round.
-  await sleep(0ms)
-  give_keys_to_tongue()
-}
-
-pub fn listen_to_the_page() {
-  document.on_click(_ => give_keys_to_tongue())
-  document.on_mouseup(_ => give_keys_after_press())
-
-  // These capture their events, so that they hear the help too.
-  document.on_keydown(key => if not key.repeat { @is_using_keys = true }, capture: true)
-  document.on_pointerup(event => hear_release(event), capture: true)
-}
-
-// A tap's click may be some way from the finger, but its release isn't.
-fn hear_release(event: browser.PointerEvent) {
-  @is_using_keys = false
-
-  // A click outside the help closes it, so that counts as one on a button.
-  if event.target_element?.closest("button, dialog") is none { return }
-
-  // The browser's own `time_stamp` wouldn't follow a page test's clock, as a handler's does.
-  spot = vec2(event.client_x, event.client_y)
-  @button_click = Click { spot, time_stamp: window.performance.now() }
-}
-
 pub fn key_down(event: KeyEvent) {
   if event.ctrl or event.alt or event.meta { return }
 
@@ -166,7 +107,7 @@ pub fn key_down(event: KeyEvent) {
 fn press_space() {
   if not game.round.is_bitten {
     game.bite()
-    give_keys_to_tongue()
+    focus.give_keys_to_tongue()
   } else if game.is_under_way and @grip == :lifted {
     @grip = :space_bar
     move_to(@position)

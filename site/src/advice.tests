@@ -1,7 +1,8 @@
 import ./bandleader { Bandleader }
-import ./round {
-  bitten, calling_for, fail_an_encore, idle, in_the_last_bar, overwhelmed, recalled, silence,
-  spooned_down, thinned, won,
+import ./round { recalled, thinned }
+import ./staging {
+  bitten, calling_for, fail_an_encore, idle, in_the_last_bar, overwhelmed, silence, spooned_down,
+  won,
 }
 
 test "the opening advice gives way to a warning, from 199 sparks to spare down to none" {

@@ -1,5 +1,5 @@
 import ./pepper { Pepper }
-import ./round { fail_an_encore }
+import ./staging { fail_an_encore }
 import ./tongue
 
 fn play_out(edit round: Round) {

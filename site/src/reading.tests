@@ -1,4 +1,4 @@
-import ./round { calling_for, silence, spooned_down, won }
+import ./staging { calling_for, silence, spooned_down, won }
 
 const seat = Seat { player: :chimes, x: 400, y: 400, need: 60, stamina: 8 }
 

@@ -1,24 +1,10 @@
 import vectors { vec2 }
-import ./bandleader { Bandleader }
 import ./encore { open_call }
+import ./staging { bitten, drag, idle, in_the_last_bar, overwhelmed }
 import ./tongue
 
-pub fn idle(edit round: Round, beats: Int) {
-  for _ in 0..beats * 24 { round.tick(none) }
-}
-
-pub fn bitten(pepper: Pepper) -> Round {
-  var round = Round(pepper)
-  round.bite()
-  idle(edit round, 3)
-  round
-}
-
-// The hand comes to rest before it lifts.
-fn drag(edit round: Round, from: Point, to: Point, ticks: Int = 30) {
-  for tick in 0..ticks + 8 { round.tick(from.mix(to, min(F64(tick) / F64(ticks), 1.0))) }
-  round.tick(none)
-}
+// The next three fixtures change a round as no move can, which only this file has the right to do.
+// The rest are in staging.tests.
 
 // Puts out one spark at a time, as the tiniest of spoons would. Those in the rings go last.
 pub fn thinned(take round: Round, left: Int) -> Round {
@@ -31,6 +17,17 @@ pub fn thinned(take round: Round, left: Int) -> Round {
   }
 
   expect round.spark_count() == left
+  round
+}
+
+// The encore as it is, but with a new call for these players, whether or not one could come now.
+pub fn recalled(take round: Round, called: List<Bool>) -> Round {
+  round.encore = open_call(called)
+  round
+}
+
+pub fn with_dollops(take round: Round, dollops: List<Dollop>) -> Round {
+  round.dollops = dollops
   round
 }
 
@@ -70,15 +67,6 @@ test "a herd that's parked just outside a ring waits there" {
   drag(edit round, vec2(455.0, 450.0), spot.center)
   idle(edit round, 40)
   expect round.flock.count_in(spot) >= 70 and round.band.ringing_count() == 0
-}
-
-// The touchy whistle has been crowded until it went numb.
-pub fn overwhelmed() -> Round {
-  var round = bitten(:cayenne)
-  drag(edit round, vec2(455.0, 420.0), vec2(560.0, 810.0))
-  idle(edit round, 20)
-  expect round.band.alarms[3].phase == :numb
-  round
 }
 
 test "water flings the heat everywhere, which lets a numb alarm rest" {
@@ -183,15 +171,6 @@ test "too much yogurt leaves too few sparks for a chorus" {
   expect round.sparks_needed() == 590 and round.is_too_cool()
 }
 
-// The whole band has been ringing for this many ticks.
-pub fn in_the_last_bar(pepper: Pepper, ticks: Int) -> Round {
-  var round = Round(pepper)
-  round.bite()
-  var leader = Bandleader(round)
-  while round.band.together < ticks { round.tick(leader.play(round)) }
-  round
-}
-
 fn spoon_until_short(edit round: Round) {
   while round.spark_count() >= round.sparks_needed() {
     round.spoon_yogurt(round.flock.sparks[0].position)
@@ -240,272 +219,4 @@ test "whatever the player does, every spark stays on the tongue" (moves: [Move; 
   expect round.flock.sparks.all(
     spark => (spark.position - tongue.nearest(spark.position)).length() < 1e-9
   )
-}
-
-pub fn won(pepper: Pepper) -> Round { in_the_last_bar(pepper, 96) }
-
-fn encore_of(round: Round) -> Encore { round.encore else panic("the encore has started") }
-
-// The encore's first call has just been made, and it's for the players in these seats.
-pub fn calling_for(take round: Round, seats: [Int]) -> Round {
-  while round.band.clock % 24 != 0 { round.tick(none) }
-  wanted = List.filled_by(round.seats.size, i => seats.has(i))
-  var seed = 0
-  loop {
-    var tried = copy round
-    tried.start_encore(seed)
-    if encore_of(tried).called == wanted { return tried }
-    seed += 1
-  }
-}
-
-// The encore as it is, but with a new call for these players, whether or not one could come now.
-pub fn recalled(take round: Round, called: List<Bool>) -> Round {
-  round.encore = open_call(called)
-  round
-}
-
-// Drags a ring's herd to the middle of the tongue, and returns at the tick when its alarm stops.
-pub fn silence(edit round: Round, index: Int) {
-  (from, to) = (round.seats[index].ring().center, round.pepper.bite_point())
-  var tick = 0
-  while round.band.alarms[index].phase == :ringing {
-    round.tick(from.mix(to, min(F64(tick) / 30.0, 1.0)))
-    tick += 1
-  }
-
-  round.drop_ripple()
-}
-
-test "an encore keeps the sparks, and a whistle that was fading starts it fresh" {
-  // The bandleader is too quick to let it fade, so the bell drops out of the bar and rejoins.
-  var round = in_the_last_bar(:cayenne, 30)
-  silence(edit round, 2)
-  drag(edit round, vec2(430.0, 380.0), round.seats[2].ring().center)
-  while not round.band.is_in_chorus() and round.band.clock < 2000 { round.tick(none) }
-  expect round.band.is_in_chorus() and round.band.alarms[3].is_fading()
-  idle(edit round, 108)
-
-  sparks = round.flock.sparks.map(spark => spark.position)
-  round.start_encore(0)
-  expect round.flock.sparks.map(spark => spark.position) == sparks
-  for beat in 0..=10 {
-    whistle = round.band.alarms[3]
-    expect whistle.vigor() == 24 * min(10 - beat, 4)
-    expect whistle.phase == if beat < 10 { :ringing } else { :numb }
-    idle(edit round, 1)
-  }
-}
-
-test "no encore starts before the chorus, or during another" {
-  var round = in_the_last_bar(:jalapeno, 95)
-  round.start_encore(0)
-  expect round.encore is none
-  round.tick(none)
-  round.start_encore(0)
-  for beats in [10, 100] {
-    idle(edit round, beats)
-    (band, ticks_left) = (copy round.band, encore_of(round).ticks_left())
-    round.start_encore(1)
-    expect round.band == band and encore_of(round).ticks_left() == ticks_left
-  }
-
-  expect encore_of(round).misses > 0 and not encore_of(round).is_over()
-}
-
-test "a call for two doesn't score while a third rings, but does a bar after that one stops" {
-  var round = calling_for(won(:jalapeno), [0, 1])
-  idle(edit round, 8)
-  expect round.band.ringing_count() == 3 and encore_of(round).score == 0
-  silence(edit round, 2)
-  for _ in 0..95 { round.tick(none) }
-  expect round.is_call_met() and encore_of(round).score == 0
-  round.tick(none)
-  expect encore_of(round).score == 1
-}
-
-test "if a player drops out after three beats, the bar starts over when it rejoins" {
-  var round = calling_for(won(:jalapeno), [0, 1])
-  silence(edit round, 2)
-  idle(edit round, 2)
-  silence(edit round, 1)
-  expect encore_of(round).held == 72
-  (from, to) = (round.pepper.bite_point(), round.seats[1].ring().center)
-  for tick in 0..200 {
-    if round.is_call_met() { break }
-    round.tick(from.mix(to, min(F64(tick) / 30.0, 1.0)))
-  }
-
-  for _ in 0..95 { round.tick(none) }
-  expect encore_of(round).score == 0
-  round.tick(none)
-  expect encore_of(round).score == 1
-}
-
-test "a numb player is silent, so a call can be answered by waiting for one" {
-  var round = calling_for(won(:cayenne), [0, 1, 2])
-  idle(edit round, 13)
-  expect round.band.alarms[3].phase == :numb and encore_of(round).score == 0
-  idle(edit round, 1)
-  expect encore_of(round).score == 1
-}
-
-const bare_cloth: Point = vec2(-500.0, -500.0)
-
-// This many sparks are left by a spoonful.
-pub fn spooned_down(take round: Round, left: Int) -> Round {
-  var thin = thinned(round, left)
-  thin.spoon_yogurt(bare_cloth)
-  thin
-}
-
-test "yogurt that leaves the ghost pepper 590 sparks lets an encore go on, and 589 ends it" {
-  round = calling_for(won(:ghost), [0])
-  var enough = spooned_down(round, 590)
-  idle(edit enough, 2)
-  expect encore_of(enough).stage == :calling
-  expect encore_of(spooned_down(round, 589)).stage == :over(:too_much_yogurt)
-}
-
-test "yogurt ends an encore as it soaks in, too" {
-  var round = thinned(calling_for(won(:jalapeno), [0]), 311)
-  round.dollops.push(Dollop {
-    circle: Circle { center: round.seats[1].ring().center, radius: 58.0 },
-  })
-
-  round.tick(none)
-  expect encore_of(round).stage == :over(:too_much_yogurt)
-}
-
-test "when yogurt falls two beats into a bar, the bar finishes and scores first" {
-  var round = calling_for(won(:ghost), [0])
-  for i in 1..8 { silence(edit round, i) }
-  while encore_of(round).held < 48 { round.tick(none) }
-  round = spooned_down(round, 589)
-  for _ in 0..47 { round.tick(none) }
-  expect not encore_of(round).is_over() and not round.is_too_cool()
-  round.tick(none)
-  expect encore_of(round).score == 1 and encore_of(round).stage == :over(:too_much_yogurt)
-}
-
-test "an encore is only offered with sparks enough for every ring" {
-  round = won(:ghost)
-  expect spooned_down(round, 590).offers_encore()
-  var short = spooned_down(round, 589)
-  short.start_encore(0)
-  expect not short.offers_encore() and short.encore is none and short.band.is_in_chorus()
-}
-
-// Takes the encore that's on offer, and misses three calls after a gulp of water.
-pub fn fail_an_encore(edit round: Round) {
-  round.start_encore(0)
-  round.gulp_water()
-  while not encore_of(round).is_over() { round.tick(none) }
-  expect encore_of(round).stage == :over(:three_misses)
-}
-
-fn places(round: Round) -> List<Point> { round.flock.sparks.map(spark => spark.position) }
-
-test "after another encore starts, the band strikes up on the next beat, whenever that is" {
-  set_time_limit(120s)
-  var over = won(each(Pepper.all))
-  fail_an_encore(edit over)
-  for _ in 0..24 {
-    over.tick(none)
-    var round = copy over
-    round.start_encore(1)
-    expect round.band.alarms.all(Alarm.is_fresh) and over.band.ringing().has(false)
-    loop {
-      expect round.band.ringing() == over.band.ringing()
-      round.tick(none)
-      if round.band.clock % 24 == 0 { break }
-    }
-
-    expect round.band.ringing_count() == round.seats.size
-    idle(edit round, 4)
-    expect round.band.ringing_count() == round.seats.size
-  }
-}
-
-test "another encore starts from call 1 and its 60 beats, whatever the last one scored" {
-  var round = calling_for(won(:cayenne), [0, 1, 2])
-  while not encore_of(round).is_over() { round.tick(none) }
-  expect encore_of(round).score >= 1
-  while round.band.clock % 24 != 0 { round.tick(none) }
-  round.start_encore(0)
-  encore = encore_of(round)
-  expect (encore.number(), encore.ticks_left(), encore.score, encore.misses) == (1, 60 * 24, 0, 0)
-  expect encore.stage == :calling and encore.verdict is none
-}
-
-test "a whistle that was numb rings for six beats of the next encore, and fades for four" {
-  var round = won(:cayenne)
-  round.start_encore(0)
-  while not encore_of(round).is_over() { round.tick(none) }
-  expect round.band.alarms[3].phase == :numb
-  round.start_encore(1)
-  expect round.band.alarms[3].phase == :quiet
-  round.tick(none)
-  while round.band.clock % 24 != 0 { round.tick(none) }
-  for beat in 0..=10 {
-    whistle = round.band.alarms[3]
-    expect whistle.vigor() == 24 * min(10 - beat, 4)
-    expect whistle.phase == if beat < 10 { :ringing } else { :numb }
-    idle(edit round, 1)
-  }
-}
-
-test "each later encore puts the sparks where they won the chorus, not where the first found them" {
-  set_time_limit(120s)
-  var round = won(:piri_piri)
-  at_the_win = places(round)
-  drum = round.seats[0].ring()
-  drag(edit round, drum.center, round.pepper.bite_point())
-  expect round.flock.count_in(drum) < 110
-  for _ in 0..3 {
-    fail_an_encore(edit round)
-    round.gulp_water()
-    round.tick(none)
-    round.start_encore(1)
-    expect places(round) == at_the_win
-    idle(edit round, 4)
-    expect round.flock.count_in(drum) >= 110 and round.band.ringing_count() == 5
-  }
-}
-
-test "another encore brings back no spark, so a ring whose herd went to the yogurt stays silent" {
-  var round = won(:jalapeno)
-  spoonful = Circle { center: round.seats[0].ring().center, radius: 58.0 }
-  spared = places(round).filter(place => not spoonful.has(place))
-  round.spoon_yogurt(spoonful.center)
-  round.dollops = []
-  fail_an_encore(edit round)
-  round.start_encore(1)
-  expect places(round) == spared and round.quenched == 1000 - spared.size and spared.size < 900
-  idle(edit round, 4)
-  expect round.band.ringing() == [false, true, true]
-}
-
-test "yogurt that's still soaking puts out the sparks that go back into it" {
-  var round = won(:jalapeno)
-  fail_an_encore(edit round)
-  round.spoon_yogurt(round.seats[0].ring().center)
-  left = round.spark_count()
-  round.start_encore(1)
-  expect round.spark_count() == left
-  round.tick(none)
-  expect round.spark_count() < left - 100
-}
-
-test "another encore is only offered after three misses, and with sparks enough for every ring" {
-  var round = won(:ghost)
-  var cooled = spooned_down(calling_for(round, [0]), 589)
-  cooled.start_encore(1)
-  expect not cooled.offers_encore() and encore_of(cooled).stage == :over(:too_much_yogurt)
-
-  fail_an_encore(edit round)
-  expect spooned_down(round, 590).offers_encore()
-  var short = spooned_down(round, 589)
-  short.start_encore(1)
-  expect not short.offers_encore() and encore_of(short).stage == :over(:three_misses)
 }

@@ -1,20 +1,9 @@
 import ./pepper { Pepper }
-import ./staging { fail_an_encore }
+import ./staging { fail_an_encore, idle, play_out, won }
 import ./tongue
 
-fn play_out(edit round: Round) {
-  var leader = Bandleader(round)
-  deadline = round.band.clock + 200 * 24
-  while not round.band.is_in_chorus() and round.band.clock < deadline {
-    round.tick(leader.play(round))
-  }
-}
-
 test "every tongue can be brought to full chorus by dragging alone" {
-  var round = Round(each(Pepper.all))
-  round.bite()
-  play_out(edit round)
-  expect round.band.is_in_chorus()
+  expect won(each(Pepper.all)).band.is_in_chorus()
 }
 
 test "every tongue can still be won after a gulp of water at the bite" {
@@ -39,9 +28,7 @@ fn wins_despite_gulp(pepper: Pepper, gulp_tick: Int) -> Bool {
 
 test "every tongue can still be won after a gulp at any stage, from the parking to the last bar" {
   set_time_limit(120s)
-  var undisturbed = Round(each(Pepper.all))
-  undisturbed.bite()
-  play_out(edit undisturbed)
+  undisturbed = won(each(Pepper.all))
   expect wins_despite_gulp(undisturbed.pepper, (undisturbed.band.clock - 48) * each(1..=4) / 4)
 }
 
@@ -82,7 +69,7 @@ fn overwhelm(edit round: Round, count: Int) {
 fn with_one_alarm_numb(pepper: Pepper) -> Round {
   var round = Round(pepper)
   round.bite()
-  for _ in 0..2 * 24 { round.tick(none) }
+  idle(edit round, 2)
   overwhelm(edit round, 1)
   round
 }
@@ -144,17 +131,13 @@ fn answers_six(edit round: Round, seed: Int) -> Bool {
 
 test "by dragging alone, the bandleader answers six calls of an encore on every tongue" {
   set_time_limit(120s)
-  var round = Round(each(Pepper.all))
-  round.bite()
-  play_out(edit round)
+  var round = won(each(Pepper.all))
   expect answers_six(edit round, each(1000, 1001)) and round.spark_count() == 1000
 }
 
 test "it answers six calls of a later encore too, on every tongue" {
   set_time_limit(120s)
-  var round = Round(each(Pepper.all))
-  round.bite()
-  play_out(edit round)
+  var round = won(each(Pepper.all))
   fail_an_encore(edit round)
   expect answers_six(edit round, 1002) and round.spark_count() == 1000
 }
@@ -162,9 +145,10 @@ test "it answers six calls of a later encore too, on every tongue" {
 test "the encores in which the bandleader once ran out of loose sparks now go well" {
   set_time_limit(120s)
   seed = each(283, 377, 413)
-  var round = Round(:ghost)
-  round.bite()
-  play_out(edit round)
+  var round = won(:ghost)
+
+  // slow/many_encores.stet found these. It leaves the offer waiting for this many ticks, so that
+  // each seed finds the sparks somewhere else, and the same wait here makes it the same encore.
   for _ in 0..seed * seed % 4801 { round.tick(none) }
   expect answers_six(edit round, seed)
 }

@@ -73,7 +73,7 @@ test "when sparks run short, a bar under way may finish, but can't start over" {
   expect floor.encore.score == score and floor.encore.stage == :over(:too_much_yogurt)
 }
 
-// The ticket's words, worked out from all that has been heard since the call.
+// The rules for scoring, worked out the slow way from all that has been heard since the call.
 data Model { since_call: List<Bool>? = [], score: Int = 0, misses: Int = 0 }
 
 fn Model.hear(edit self, is_exact: Bool, clock: Int) {

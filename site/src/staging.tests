@@ -33,12 +33,21 @@ pub fn overwhelmed() -> Round {
   round
 }
 
+// A new bandleader has 200 beats to get the whole band ringing for this many ticks.
+pub fn play_out(edit round: Round, ticks: Int = 96) {
+  var leader = Bandleader(round)
+  deadline = round.band.clock + 200 * 24
+  while round.band.together < ticks and round.band.clock < deadline {
+    round.tick(leader.play(round))
+  }
+}
+
 // The whole band has been ringing for this many ticks.
 pub fn in_the_last_bar(pepper: Pepper, ticks: Int) -> Round {
   var round = Round(pepper)
   round.bite()
-  var leader = Bandleader(round)
-  while round.band.together < ticks { round.tick(leader.play(round)) }
+  play_out(edit round, ticks: ticks)
+  expect round.band.together == ticks
   round
 }
 

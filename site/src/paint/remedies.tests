@@ -19,5 +19,5 @@ test "the spoon warns that a spoonful in the flock can cost more than it covers"
 test "the spoon's price is true wherever and whenever it falls" (across: i8, down: i8, ticks: u8) {
   set_time_limit(120s)
   bill = bill_for(vec2(430.0, 520.0) + vec2(F64(across), F64(down)) * 2.0, ticks)
-  expect bill.tag == "costs {bill.in_all}" or bill.tag == "costs {bill.at_once}+"
+  expect bill.tag == "costs {bill.at_once}+" and bill.in_all >= bill.at_once
 }

@@ -12,7 +12,7 @@ from pathlib import Path
 
 
 def run_in_page(script, scene, extra_flags=()):
-    """The script fetches /scene, and this returns the JSON that it posts back."""
+    """The script can use probe.js. It's given the scene, and this returns what it reports."""
     replies = queue.Queue()
     folder = tempfile.TemporaryDirectory(ignore_cleanup_errors=True)
     with serve(script, scene, replies) as server, folder as profile:
@@ -32,9 +32,10 @@ def run_in_page(script, scene, extra_flags=()):
 def serve(script, scene, replies):
     site = Path(os.environ["SITE"])
     page = (site / "index.html").read_text()
+    probe = "\n".join(Path(__file__).with_name(name).read_text() for name in ["probe.js", script])
     extras = {
         "/": ("text/html", page.replace("<head>", '<head><script src="/probe.js"></script>')),
-        "/probe.js": ("text/javascript", Path(__file__).with_name(script).read_text()),
+        "/probe.js": ("text/javascript", probe),
         "/scene": ("application/json", json.dumps(scene)),
     }
 

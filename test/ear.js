@@ -2,28 +2,23 @@
 // and the speaker, acts out a scene, and sends back all that was heard. It judges nothing.
 const SAMPLE_RATE = 32000
 
-// Seconds, on the clock of the scene.
-let now = 0
-let waitingForFrame = new Map()
-let requestCount = 0
 let frameCount = 0
 let scene, speaker
 const starts = []
 
-window.requestAnimationFrame = callback => {
-  waitingForFrame.set(++requestCount, callback)
-  return requestCount
-}
-window.cancelAnimationFrame = id => waitingForFrame.delete(id)
+const seconds = () => now / 1000
+
+takeOverFrames()
+skipPainting()
 
 // Chromium's own Web Audio does the rendering. Only its clock is ours.
 window.AudioContext = class extends OfflineAudioContext {
   constructor() {
     super(1, scene.seconds * SAMPLE_RATE, SAMPLE_RATE)
-    this.openedAt = now + scene.warm_up
+    this.openedAt = seconds() + scene.warm_up
     speaker = this
   }
-  get currentTime() { return Math.max(now - this.openedAt, 0) }
+  get currentTime() { return Math.max(seconds() - this.openedAt, 0) }
   get state() { return "running" }
 }
 
@@ -35,31 +30,11 @@ for (const { prototype } of [AudioScheduledSourceNode, AudioBufferSourceNode]) {
   }
 }
 
-// Nobody is looking, and painting would take most of the time.
-for (const name of ["drawImage", "fill", "stroke", "fillText"]) {
-  CanvasRenderingContext2D.prototype[name] = () => {}
-}
-
-const settle = () => scheduler.postTask(() => {})
-
-async function frame() {
-  const callbacks = waitingForFrame
-  waitingForFrame = new Map()
-  for (const callback of callbacks.values()) callback(now * 1000)
-  await settle()
-}
-
-function point(type, x, y) {
-  const tongue = document.querySelector("#tongue")
-  const box = tongue.getBoundingClientRect()
-  const [clientX, clientY] = [box.x + x * box.width / 860, box.y + y * box.width / 860]
-  tongue.dispatchEvent(new PointerEvent(type, { bubbles: true, pointerId: 1, clientX, clientY }))
-}
-
 const steps = {
-  async wait(seconds) {
-    for (const end = now + seconds; now < end; await frame()) {
-      now = Math.min(now + scene.frame_gaps[frameCount++ % scene.frame_gaps.length], end)
+  async wait(duration) {
+    const end = now + Math.round(duration * 1000)
+    while (now < end) {
+      await frame(Math.min(scene.frame_gaps[frameCount++ % scene.frame_gaps.length], end - now))
     }
   },
 
@@ -67,7 +42,7 @@ const steps = {
     const buttons = [...document.querySelectorAll("button")]
     buttons.find(button => (button.ariaLabel ?? button.textContent) === label).click()
     await settle()
-    await frame()
+    await frame(0)
   },
 
   async drag([x, y], [toX, toY]) {
@@ -81,17 +56,14 @@ const steps = {
   },
 }
 
-async function perform() {
-  scene = await (await fetch("/scene")).json()
-  while (!document.querySelector("#tongue") || waitingForFrame.size === 0) await frame()
-  await frame()
+async function perform(given) {
+  scene = given
+  while (!find("#tongue") || waitingForFrame.size === 0) await frame(0)
+  await frame(0)
   for (const [name, ...values] of scene.steps) await steps[name](...values)
 
   const samples = (await speaker.startRendering()).getChannelData(0)
   return { rate: SAMPLE_RATE, starts, samples: new Uint8Array(samples.buffer).toBase64() }
 }
 
-addEventListener("load", async () => {
-  const heard = await perform().catch(error => ({ error: error.stack }))
-  await fetch("/heard", { method: "POST", body: JSON.stringify(heard) })
-})
+report(perform)

@@ -1,7 +1,7 @@
 // wiped_canvas.py puts this in the built page. It pauses a round, has the browser lose what was
 // drawn, and sends back how many pixels of the tongue are wrong afterward.
 const sleep = ms => new Promise(resolve => setTimeout(resolve, ms))
-const tongue = () => document.querySelector("#tongue")
+const tongue = () => find("#tongue")
 
 // Every canvas that the page draws on, whether or not it's shown.
 const canvases = new Set()
@@ -16,8 +16,8 @@ async function passFrames() {
 }
 
 async function click(selector) {
-  while (!document.querySelector(selector)) await passFrames()
-  document.querySelector(selector).click()
+  while (!find(selector)) await passFrames()
+  find(selector).click()
   await passFrames()
 }
 
@@ -65,15 +65,11 @@ const scenes = {
   },
 }
 
-async function perform() {
-  const scene = await (await fetch("/scene")).json()
+async function perform(scene) {
   await click(".bite")
   await sleep(1500)
   await click("[aria-label=Pause]")
   return { colors: new Set(pixels()).size, damage: await scenes[scene]() }
 }
 
-addEventListener("load", async () => {
-  const seen = await perform().catch(error => ({ error: error.stack }))
-  await fetch("/seen", { method: "POST", body: JSON.stringify(seen) })
-})
+report(perform)

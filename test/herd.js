@@ -2,19 +2,11 @@
 // back the words, the sparks and the hand's circle that were drawn. It judges nothing.
 const [SPARK_SIZE, HAND_RADIUS] = [17, 56]
 
-let now = 0
-let waitingForFrame = new Map()
-let requestCount = 0
 let drawn
 
-window.requestAnimationFrame = callback => {
-  waitingForFrame.set(++requestCount, callback)
-  return requestCount
-}
-window.cancelAnimationFrame = id => waitingForFrame.delete(id)
+takeOverFrames()
+skipPainting()
 
-const pen = CanvasRenderingContext2D.prototype
-pen.fill = pen.stroke = () => {}
 pen.fillText = text => drawn.words.push(text)
 pen.arc = (x, y, radius) => { if (radius === HAND_RADIUS) drawn.circle = [x, y] }
 pen.drawImage = (_, x, y, size) => {
@@ -23,33 +15,21 @@ pen.drawImage = (_, x, y, size) => {
 
 async function frames(count, gap = 250) {
   for (let i = 0; i < count; i++) {
-    const callbacks = waitingForFrame
-    waitingForFrame = new Map()
     drawn = { words: [], sparks: [] }
-    now += gap
-    for (const callback of callbacks.values()) callback(now)
-    await scheduler.postTask(() => {})
+    await frame(gap)
   }
 
   return drawn
 }
 
-function point(type, x, y) {
-  const tongue = document.querySelector("#tongue")
-  const box = tongue.getBoundingClientRect()
-  const [clientX, clientY] = [box.x + x * box.width / 860, box.y + y * box.width / 860]
-  tongue.dispatchEvent(new PointerEvent(type, { bubbles: true, pointerId: 1, clientX, clientY }))
-}
-
-async function perform() {
-  const steps = await (await fetch("/scene")).json()
+async function perform(steps) {
   while ((await frames(1)).words.length === 0);
-  document.querySelector("[aria-label=Mute]").click()
+  find("[aria-label=Mute]").click()
 
   const seen = []
   for (const [kind, ...values] of steps) {
     if (kind === "click") {
-      document.querySelector(values[0]).click()
+      find(values[0]).click()
     } else {
       point(kind, ...values)
     }
@@ -62,7 +42,4 @@ async function perform() {
   return seen
 }
 
-addEventListener("load", async () => {
-  const seen = await perform().catch(error => ({ error: error.stack }))
-  await fetch("/seen", { method: "POST", body: JSON.stringify(seen) })
-})
+report(perform)

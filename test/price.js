@@ -1,21 +1,13 @@
 // spoon_price.py puts this in the built page. It holds the spoon at every point that it's given,
 // first with the page scrolled, and then under each sign in turn. It sends back where everything
 // was, in the window's pixels, and judges nothing.
-let now = 0
-let waitingForFrame = new Map()
-let requestCount = 0
 let patch, price
 
-window.requestAnimationFrame = callback => {
-  waitingForFrame.set(++requestCount, callback)
-  return requestCount
-}
-window.cancelAnimationFrame = id => waitingForFrame.delete(id)
+takeOverFrames()
+skipPainting()
 
-const find = selector => document.querySelector(selector)
 const edges = ({ left, top, right, bottom }) => [left, top, right, bottom]
 
-const pen = CanvasRenderingContext2D.prototype
 const { measureText } = pen
 
 // A herd is seldom at the tongue's edge, so this gives every price three digits.
@@ -26,18 +18,6 @@ pen.measureText = function (text) {
 pen.roundRect = (x, y, width, height) => { patch = [x, y, x + width, y + height] }
 pen.fillText = text => { if (text.startsWith("costs")) price = patch }
 
-// Nobody is looking, and painting would take most of the time.
-for (const name of ["drawImage", "fill", "stroke"]) pen[name] = () => {}
-
-async function frame(gap) {
-  const callbacks = waitingForFrame
-  waitingForFrame = new Map()
-  price = null
-  now += gap
-  for (const callback of callbacks.values()) callback(now)
-  await scheduler.postTask(() => {})
-}
-
 async function waitFor(selector) {
   while (!find(selector)) await frame(250)
 }
@@ -45,16 +25,6 @@ async function waitFor(selector) {
 async function click(selector) {
   find(selector).click()
   await frame(0)
-}
-
-function inWindow(x, y) {
-  const picture = find("#tongue").getBoundingClientRect()
-  return [picture.x + x * picture.width / 860, picture.y + y * picture.width / 860]
-}
-
-function point(type, x, y) {
-  const [clientX, clientY] = inWindow(x, y)
-  find("#tongue").dispatchEvent(new PointerEvent(type, { pointerId: 1, clientX, clientY }))
 }
 
 async function pressAt(x, y) {
@@ -71,6 +41,7 @@ async function sweep(points, hidden = 0) {
   scrollBy(0, inWindow(0, hidden)[1])
   const spoons = []
   for (const [x, y] of points) {
+    price = null
     point("pointermove", x, y)
     await frame(0)
     const box = [...inWindow(price[0], price[1]), ...inWindow(price[2], price[3])]
@@ -89,8 +60,7 @@ async function sweep(points, hidden = 0) {
   return seen
 }
 
-async function perform() {
-  const { width, points } = await (await fetch("/scene")).json()
+async function perform({ width, points }) {
   while (!patch) await frame(0)
   await click("[aria-label=Mute]")
   find(".stage").style.width = `${width}px`
@@ -117,7 +87,4 @@ async function perform() {
   return sweeps
 }
 
-addEventListener("load", async () => {
-  const seen = await perform().catch(error => ({ error: error.stack }))
-  await fetch("/seen", { method: "POST", body: JSON.stringify(seen) })
-})
+report(perform)

@@ -5,8 +5,8 @@ import math
 
 from chromium import run_in_page
 
-# From 25 to 125 frames a second, in a pattern that never lines up with a beat.
-UNEVEN_FRAMES = [0.008, 0.040, 0.017, 0.033, 0.011, 0.039, 0.023]
+# In milliseconds. That's from 25 to 125 frames a second, and never lines up with a beat.
+UNEVEN_FRAMES = [8, 40, 17, 33, 11, 39, 23]
 
 BITE = [["click", "Take a bite"], ["wait", 1.5]]
 

@@ -3,6 +3,7 @@
 import math
 import unittest
 
+from boxes import OUTLINE, distance, margin, overlaps
 from chromium import run_in_page
 
 # The tongue's widths in windows of 568 by 232, 320 by 568 and 1280 by 800. The signs and the
@@ -20,23 +21,8 @@ POINTS = (
 # In pixels, below a sign.
 SHADOW = 4
 
-# As shares of the picture's width: a patch's outline, and the spoon's radius.
-OUTLINE = 2.5 / 860
+# The spoon's, as a share of the picture's width.
 RADIUS = 58 / 860
-
-
-def overlaps(a, b):
-    """A box is its left, top, right and bottom."""
-    return a[0] < b[2] and b[0] < a[2] and a[1] < b[3] and b[1] < a[3]
-
-
-def margin(inner, outer):
-    return min(inner[0] - outer[0], inner[1] - outer[1], outer[2] - inner[2], outer[3] - inner[3])
-
-
-def distance(point, box):
-    x, y = point
-    return math.hypot(max(box[0] - x, 0, x - box[2]), max(box[1] - y, 0, y - box[3]))
 
 
 class Price(unittest.TestCase):

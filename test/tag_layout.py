@@ -3,29 +3,20 @@
 import itertools
 import unittest
 
+from boxes import OUTLINE, gap, margin
 from chromium import run_in_page
 
 # The tongue's widths in windows of 320 by 568, 390 by 800 and 1280 by 800. Any smaller or larger
 # tongue is the first or the last of these, to scale.
 WIDTHS = [304, 374, 667]
 
-# As shares of the tongue's width: a patch's outline, and the least cloth between two outlines.
-OUTLINE = 2.5 / 860
+# The least cloth between two outlines, as a share of the picture's width.
 CLOTH = 10 / 860
 
 GHOST_BAND = (
     "Big drum", "Log drum", "Iron bell", "Ankle bells",
     "Talking drum", "Chimes", "Tin whistle", "Pea whistle",
 )
-
-
-def gap(a, b):
-    """A box is its left, top, right and bottom."""
-    return max(b[0] - a[2], a[0] - b[2], b[1] - a[3], a[1] - b[3])
-
-
-def margin(inner, outer):
-    return min(inner[0] - outer[0], inner[1] - outer[1], outer[2] - inner[2], outer[3] - inner[3])
 
 
 def words(tag):

@@ -1,21 +1,14 @@
 // tag_layout.py puts this in the built page. It has the bandleader play every tongue, and then leaves
 // an encore to itself, with a pause after each frame. It sends back each different set of tags that
 // was drawn, in the screen's pixels, and judges nothing.
-let now = 0
-let waitingForFrame = new Map()
-let requestCount = 0
 let patches = []
 
-window.requestAnimationFrame = callback => {
-  waitingForFrame.set(++requestCount, callback)
-  return requestCount
-}
-window.cancelAnimationFrame = id => waitingForFrame.delete(id)
+takeOverFrames()
+skipPainting()
 
 // Neighbors are seldom crowded and quiet at once, so this gives every count three digits.
 const widened = text => text.replace(/^\d+(?= ?\/)/, "888")
 
-const pen = CanvasRenderingContext2D.prototype
 const { measureText } = pen
 const scaleOf = context => context.getTransform().a / devicePixelRatio
 
@@ -35,32 +28,21 @@ pen.fillText = function (text, x, y) {
   patches.at(-1).lines.push({ text: widened(text), size, box: box.map(n => n * scaleOf(this)) })
 }
 
-// Nobody is looking, and painting would take most of the time.
-for (const name of ["drawImage", "fill", "stroke"]) pen[name] = () => {}
-
-async function frame() {
-  const callbacks = waitingForFrame
-  waitingForFrame = new Map()
-  patches = []
-  now += 250
-  for (const callback of callbacks.values()) callback(now)
-  await scheduler.postTask(() => {})
-}
-
 async function click(selector) {
-  document.querySelector(selector).click()
-  await scheduler.postTask(() => {})
+  find(selector).click()
+  await settle()
 }
 
 async function nextTags() {
-  await frame()
+  patches = []
+  await frame(250)
   const isTag = ({ lines }) => lines.length > 0 && !/^(Bandleader|Join|Stop|Bravo|\d+$)/.test(lines[0].text)
   return JSON.stringify(patches.filter(isTag))
 }
 
 function takeOver() {
   for (const type of ["keydown", "keyup"]) {
-    document.querySelector("#tongue").dispatchEvent(new KeyboardEvent(type, { key: " " }))
+    find("#tongue").dispatchEvent(new KeyboardEvent(type, { key: " " }))
   }
 }
 
@@ -75,7 +57,7 @@ async function watchRound(pepper) {
 
   pepper.click()
   await click(".toolbar .primary")
-  while (!document.querySelector(".encore")) await watchFrame()
+  while (!find(".encore")) await watchFrame()
 
   // Six seconds is long enough for every touchy ring to go numb.
   await click(".encore")
@@ -86,11 +68,10 @@ async function watchRound(pepper) {
   return { running: parsed(running), paused: parsed(paused) }
 }
 
-async function perform() {
-  const width = await (await fetch("/scene")).json()
-  while (patches.length === 0) await frame()
-  document.querySelector("[aria-label=Mute]").click()
-  Object.assign(document.querySelector(".stage").style, { width: `${width}px`, flex: "none" })
+async function perform(width) {
+  while (patches.length === 0) await frame(250)
+  find("[aria-label=Mute]").click()
+  Object.assign(find(".stage").style, { width: `${width}px`, flex: "none" })
 
   const rounds = {}
   for (const pepper of document.querySelectorAll(".pantry button")) {
@@ -100,7 +81,4 @@ async function perform() {
   return rounds
 }
 
-addEventListener("load", async () => {
-  const seen = await perform().catch(error => ({ error: error.stack }))
-  await fetch("/seen", { method: "POST", body: JSON.stringify(seen) })
-})
+report(perform)

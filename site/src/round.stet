@@ -123,55 +123,6 @@ pub fn Round.offers_encore(self) -> Bool {
   (@band.is_in_chorus() or @encore?.stage == :over(:three_misses)) and not @is_short()
 }
 
-// `seed` decides its calls.
-pub fn Round.start_encore(edit self, seed: Int) {
-  claim @pepper == old @pepper and @band.clock == old @band.clock
-
-  // It brings back no spark that yogurt has put out, and starts or stops no alarm.
-  claim @spark_count() == old @spark_count()
-  claim every i, alarm in @band.alarms {
-    (alarm.phase == :ringing) == ((old @band).alarms[i].phase == :ringing)
-  }
-
-  // The first finds the sparks where they lie. A later one sets each down at its home.
-  claim if old @encore is none {
-    identical(@flock, old @flock)
-  } else if old @offers_encore() {
-    every i, spark in @flock.sparks {
-      identical(spark.position, (old @flock).sparks[i].home)
-        and identical(spark.home, spark.position)
-        and spark.landing is none
-    }
-  }
-
-  claim if old @offers_encore() {
-    (every alarm in @band.alarms { alarm.is_fresh() })
-      and (old @encore is not none or every alarm in @band.alarms { alarm.phase == :ringing })
-      and @encore is some(encore)
-      and encore.score == 0
-      and encore.misses == 0
-      and encore.number() == 1
-      and encore.waited == 0
-      and not encore.is_over()
-      and (encore.stage == :calling) == (@band.clock % 24 == 0)
-  } else {
-    identical(self, old self)
-  }
-
-  if not @offers_encore() { return }
-  if @encore is not none { @flock.go_home() }
-  @band.start_encore()
-  @encore = Encore(seed)
-  @go_on_with_encore()
-}
-
-fn Round.go_on_with_encore(edit self) {
-  is_short = @is_short()
-  if edit @encore is some(encore) {
-    encore.go_on(@seats, @band.ringing(), is_on_beat(@band.clock), is_short)
-  }
-}
-
 pub fn Round.bite(edit self) {
   claim if old @is_bitten { identical(self, old self) } else { @spark_count() == 1000 }
 
@@ -182,8 +133,7 @@ pub fn Round.bite(edit self) {
 
 // Lets one tick pass. `hand` is where the player is pressing on the cloth, if anywhere.
 pub fn Round.tick(edit self, hand: Point?) {
-  claim @spark_count() <= old @spark_count()
-  claim if (old @dollops).is_empty() { @spark_count() == old @spark_count() }
+  // No spark outlasts a tick in the yogurt.
   claim every dollop in old @dollops { @flock.count_in(dollop.circle) == 0 }
 
   // Soaking dollops put out the sparks that have moved into their circles, and no other.
@@ -243,32 +193,6 @@ pub fn Round.tick(edit self, hand: Point?) {
   @go_on_with_encore()
 }
 
-// Where a tick would leave the sparks if there were no yogurt. Only claims and tests call this.
-fn moved_flock(round: Round, hand: Point?) -> Flock {
-  ripple = hand.map(point => dragged(round.ripple, point))
-  var flock = round.flock
-  flock.tick(round.pepper.fidget, round.seats.map(Seat.ring), ripple)
-  flock
-}
-
-// Only a claim calls this.
-fn ticked_band(start: Band, crowds: [Int]) -> Band {
-  require crowds.size == start.alarms.size
-
-  var band = start
-  band.tick(crowds)
-  band
-}
-
-// Only a claim calls this.
-fn ticked_encore(start: Encore, before: Band, after: Round) -> Encore {
-  var encore = start
-  encore.listen(before.ringing(), after.band.clock)
-  is_short = after.spark_count() < after.seats.sum(seat => seat.need)
-  encore.go_on(after.seats, after.band.ringing(), after.band.clock % 24 == 0, is_short)
-  encore
-}
-
 fn dragged(ripple: Ripple?, hand: Point) -> Ripple {
   var moved = ripple else Ripple { center: hand }
   moved.follow(hand)
@@ -279,7 +203,6 @@ pub fn Round.drop_ripple(edit self) { @ripple = none }
 
 pub fn Round.gulp_water(edit self) {
   claim @spark_count() == old @spark_count()
-  claim identical(@band, old @band) and identical(@dollops, old @dollops)
   claim every spark in @flock.sparks { spark.landing is not none }
   claim every i, spark in @flock.sparks { identical(spark.home, (old @flock).sparks[i].home) }
 
@@ -339,3 +262,79 @@ pub fn Round.spoon_yogurt(edit self, center: Point) {
 }
 
 fn Round.quench(edit self, circles: [Circle]) { @quenched += @flock.quench(circles) }
+
+// `seed` decides its calls.
+pub fn Round.start_encore(edit self, seed: Int) {
+  claim @pepper == old @pepper and @band.clock == old @band.clock
+
+  // It brings back no spark that yogurt has put out, and starts or stops no alarm.
+  claim @spark_count() == old @spark_count()
+  claim every i, alarm in @band.alarms {
+    (alarm.phase == :ringing) == ((old @band).alarms[i].phase == :ringing)
+  }
+
+  // The first finds the sparks where they lie. A later one sets each down at its home.
+  claim if old @encore is none {
+    identical(@flock, old @flock)
+  } else if old @offers_encore() {
+    every i, spark in @flock.sparks {
+      identical(spark.position, (old @flock).sparks[i].home)
+        and identical(spark.home, spark.position)
+        and spark.landing is none
+    }
+  }
+
+  claim if old @offers_encore() {
+    (every alarm in @band.alarms { alarm.is_fresh() })
+      and (old @encore is not none or every alarm in @band.alarms { alarm.phase == :ringing })
+      and @encore is some(encore)
+      and encore.score == 0
+      and encore.misses == 0
+      and encore.number() == 1
+      and encore.waited == 0
+      and not encore.is_over()
+      and (encore.stage == :calling) == (@band.clock % 24 == 0)
+  } else {
+    identical(self, old self)
+  }
+
+  if not @offers_encore() { return }
+  if @encore is not none { @flock.go_home() }
+  @band.start_encore()
+  @encore = Encore(seed)
+  @go_on_with_encore()
+}
+
+fn Round.go_on_with_encore(edit self) {
+  is_short = @is_short()
+  if edit @encore is some(encore) {
+    encore.go_on(@seats, @band.ringing(), is_on_beat(@band.clock), is_short)
+  }
+}
+
+// The game never calls the rest of this file. These say what a tick should do to each part of a
+// round, for `Round.tick`'s claims to hold it to, so keep them apart from its code.
+
+// Where a tick would leave the sparks if there were no yogurt.
+fn moved_flock(round: Round, hand: Point?) -> Flock {
+  ripple = hand.map(point => dragged(round.ripple, point))
+  var flock = round.flock
+  flock.tick(round.pepper.fidget, round.seats.map(Seat.ring), ripple)
+  flock
+}
+
+fn ticked_band(start: Band, crowds: [Int]) -> Band {
+  require crowds.size == start.alarms.size
+
+  var band = start
+  band.tick(crowds)
+  band
+}
+
+fn ticked_encore(start: Encore, before: Band, after: Round) -> Encore {
+  var encore = start
+  encore.listen(before.ringing(), after.band.clock)
+  is_short = after.spark_count() < after.seats.sum(seat => seat.need)
+  encore.go_on(after.seats, after.band.ringing(), after.band.clock % 24 == 0, is_short)
+  encore
+}

@@ -31,11 +31,11 @@ pub fn advice(round: Round, has_spoon: Bool = false, has_leader: Bool = false) -
 
   // Nobody is warned who has lost nothing to yogurt, or whose round is already won or lost.
   claim if result.is_warning {
-    round.quenched > 0 and not round.band.is_in_chorus() and not round.is_too_cool()
+    round.quenched > 0 and not round.band.is_in_chorus() and not round.is_lost_to_yogurt()
   }
 
   // With no other news, it names the first ring that needs a rescue, or else gives the call.
-  spec is_calm = round.is_bitten and not round.is_too_cool() and not has_urgent_news
+  spec is_calm = round.is_bitten and not round.is_lost_to_yogurt() and not has_urgent_news
   claim every i, seat in round.seats {
     if is_calm and needs_rescue(round, i) and not (any j in 0..i { needs_rescue(round, j) }) {
       result.text.starts_with("{seat.player.title}: numb!")
@@ -55,7 +55,7 @@ pub fn advice(round: Round, has_spoon: Bool = false, has_leader: Bool = false) -
   }
 
   if news(round, has_spoon, has_leader) is some(text) { return Advice { text } }
-  if is_running_short(round) {
+  if has_little_to_spare(round) {
     return Advice { text: warning(spare(round)), is_warning: true }
   }
 
@@ -85,7 +85,8 @@ fn announcement(round: Round, encore: Encore) -> Text {
 
 fn spare(round: Round) -> Int { max(round.spark_count() - round.sparks_needed(), 0) }
 
-fn is_running_short(round: Round) -> Bool { spare(round) < comfortable_spare }
+// This is true long before the round lacks sparks.
+fn has_little_to_spare(round: Round) -> Bool { spare(round) < comfortable_spare }
 
 fn warning(count: Int) -> Text {
   sparks: Text = if count == 0 { "No sparks" } else { "Only {count.with_noun("spark", "sparks")}" }
@@ -128,7 +129,7 @@ fn news(round: Round, has_spoon: Bool, has_leader: Bool) -> Text? {
     return "The encore is over. Play the pepper again for another."
   }
 
-  if round.is_too_cool() {
+  if round.is_lost_to_yogurt() {
     return "The yogurt has left too few sparks for a full chorus."
   }
 
@@ -140,7 +141,7 @@ fn news(round: Round, has_spoon: Bool, has_leader: Bool) -> Text? {
   })
 
   if missing is some(numb) {
-    other_way = if is_running_short(round) { "" } else { ", or spoon on yogurt" }
+    other_way = if has_little_to_spare(round) { "" } else { ", or spoon on yogurt" }
     return "{numb.seat.player.title}: numb! Drag the sparks out for a rest{other_way}."
   }
 

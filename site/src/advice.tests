@@ -11,11 +11,11 @@ test "the opening advice gives way to a warning, from 199 sparks to spare down t
   for (left, start) in [(789, "Only 199 sparks"), (591, "Only 1 spark"), (590, "No sparks")] {
     text = "{start} to spare, so a full chorus will be hard. Gather the strays, or start over."
     expect advice(thinned(round, left)) == Advice { text, is_warning: true }
-    expect not thinned(round, left).is_too_cool()
+    expect not thinned(round, left).is_lost_to_yogurt()
   }
 
   lost = thinned(round, 589)
-  expect lost.is_too_cool()
+  expect lost.is_lost_to_yogurt()
   expect advice(lost) == Advice { text: "The yogurt has left too few sparks for a full chorus." }
 }
 

@@ -81,13 +81,19 @@ pub fn Encore.listen(edit self, rang: [Bool], now: Int) {
   @verdict = Verdict { is_answer: is_answered, tick: now }
 }
 
-// Ends the encore, or makes the next call, if it's time to. `is_short` is whether there are too few
-// sparks to fill every ring.
-pub fn Encore.go_on(edit self, seats: [Seat], ringing: [Bool], is_on_beat: Bool, is_short: Bool) {
+// Ends the encore, or makes the next call, if it's time to. `lacks_sparks` is whether there are too
+// few to fill every ring.
+pub fn Encore.go_on(
+  edit self,
+  seats: [Seat],
+  ringing: [Bool],
+  is_on_beat: Bool,
+  lacks_sparks: Bool,
+) {
   spec before = old self
   claim @score == before.score and @misses == before.misses and @verdict == before.verdict
   claim @is_over()
-    == (before.is_over() or before.misses == 3 or (is_short and not before.is_met(ringing)))
+    == (before.is_over() or before.misses == 3 or (lacks_sparks and not before.is_met(ringing)))
 
   // An open call is left as it is. A new one comes on the first beat, with all of its time.
   claim if before.stage == :calling and not @is_over() { identical(self, before) }
@@ -100,12 +106,12 @@ pub fn Encore.go_on(edit self, seats: [Seat], ringing: [Bool], is_on_beat: Bool,
   }
 
   claim if @stage is :over(ending) and not before.is_over() {
-    (ending == :too_much_yogurt) == is_short
+    (ending == :too_much_yogurt) == lacks_sparks
   }
 
   if @is_over() { return }
 
-  if is_short and not @is_met(ringing) {
+  if lacks_sparks and not @is_met(ringing) {
     @close(:over(:too_much_yogurt))
   } else if @misses == last_miss {
     @close(:over(:three_misses))

@@ -5,7 +5,7 @@ const nobody = [false, false, false]
 const everyone = [true, true, true]
 
 // An encore on the first tongue, with a clock of its own.
-data Floor { encore: Encore, clock: Int, is_short: Bool = false }
+data Floor { encore: Encore, clock: Int, lacks_sparks: Bool = false }
 
 fn Floor.new(clock: Int = 0, seed: Int = 0) -> Floor {
   var encore = Encore(seed)
@@ -17,7 +17,7 @@ fn Floor.ring(edit self, ringing: [Bool], ticks: Int) {
   for _ in 0..ticks {
     @clock += 1
     @encore.listen(ringing, @clock)
-    @encore.go_on(trio, ringing, @clock % 24 == 0, @is_short)
+    @encore.go_on(trio, ringing, @clock % 24 == 0, @lacks_sparks)
   }
 }
 
@@ -65,7 +65,7 @@ test "when sparks run short, a bar under way may finish, but can't start over" {
   (is_broken, score) = each((false, 1), (true, 0))
   var floor = Floor()
   floor.meet(48)
-  floor.is_short = true
+  floor.lacks_sparks = true
   floor.meet(24)
   expect not floor.encore.is_over()
   if is_broken { floor.ring(nobody, 1) }

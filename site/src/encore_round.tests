@@ -104,7 +104,7 @@ test "when yogurt falls two beats into a bar, the bar finishes and scores first"
   while encore_of(round).held < 48 { round.tick(none) }
   round = spooned_down(round, 589)
   for _ in 0..47 { round.tick(none) }
-  expect not encore_of(round).is_over() and not round.is_too_cool()
+  expect not encore_of(round).is_over() and not round.is_lost_to_yogurt()
   round.tick(none)
   expect encore_of(round).score == 1 and encore_of(round).stage == :over(:too_much_yogurt)
 }

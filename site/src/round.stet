@@ -93,16 +93,17 @@ pub fn Round.crowds(self) -> List<Int> {
 
 pub fn Round.sparks_needed(self) -> Int { @seats.sum(seat => seat.need) }
 
-fn Round.is_short(self) -> Bool { @spark_count() < @sparks_needed() }
+// Whether there are too few to fill every ring.
+fn Round.lacks_sparks(self) -> Bool { @spark_count() < @sparks_needed() }
 
 // Whether just the players who are called for are ringing.
 pub fn Round.is_call_met(self) -> Bool { @encore?.is_met(@band.ringing()) else false }
 
 pub fn Round.is_encore_over(self) -> Bool { @encore?.is_over() else false }
 
-// Whether yogurt has left too few sparks to fill every ring. A bar that's under way may still be
-// finished, so the answer waits for that.
-pub fn Round.is_too_cool(self) -> Bool {
+// A round that lacks sparks is lost, but not while a bar that's under way may still be finished, or
+// in the chorus.
+pub fn Round.is_lost_to_yogurt(self) -> Bool {
   claim if @is_bitten and @band.together == 0 and not @is_call_met() {
     result == (1000 - @quenched < @seats.sum(seat => seat.need))
   }
@@ -110,7 +111,7 @@ pub fn Round.is_too_cool(self) -> Bool {
   // Nobody is told to give up in the chorus, or while they have three quarters of the chili.
   claim if result { not @band.is_in_chorus() and @quenched > 250 }
 
-  @is_bitten and @band.together == 0 and not @is_call_met() and @is_short()
+  @is_bitten and @band.together == 0 and not @is_call_met() and @lacks_sparks()
 }
 
 pub fn Round.offers_encore(self) -> Bool {
@@ -120,7 +121,7 @@ pub fn Round.offers_encore(self) -> Bool {
   // Nobody can lose an encore that they're still playing.
   claim if result { @encore is none or @is_encore_over() }
 
-  (@band.is_in_chorus() or @encore?.stage == :over(:three_misses)) and not @is_short()
+  (@band.is_in_chorus() or @encore?.stage == :over(:three_misses)) and not @lacks_sparks()
 }
 
 pub fn Round.bite(edit self) {
@@ -166,7 +167,7 @@ pub fn Round.tick(edit self, hand: Point?) {
   claim every i, alarm in @band.alarms { alarm.vigor() >= earlier[i].vigor() - 1 }
 
   // Nobody is told that they've lost as they're about to win.
-  claim if old @is_too_cool() { not @band.is_in_chorus() }
+  claim if old @is_lost_to_yogurt() { not @band.is_in_chorus() }
 
   // The band gets one tick, with the sparks that are left in each ring, and nothing else.
   claim @band == ticked_band(old @band, @crowds())
@@ -175,7 +176,7 @@ pub fn Round.tick(edit self, hand: Point?) {
   claim if old @encore is some(was) {
     @encore is some(encore)
       and identical(encore, ticked_encore(was, old @band, self))
-      and encore.is_over() == (was.is_over() or encore.misses == 3 or @is_too_cool())
+      and encore.is_over() == (was.is_over() or encore.misses == 3 or @is_lost_to_yogurt())
   } else {
     @encore is none
   }
@@ -241,7 +242,7 @@ pub fn Round.spoon_yogurt(edit self, center: Point) {
     @encore is some(encore)
       and encore.score == was.score
       and encore.misses == was.misses
-      and encore.is_over() == (was.is_over() or was.misses == 3 or @is_too_cool())
+      and encore.is_over() == (was.is_over() or was.misses == 3 or @is_lost_to_yogurt())
       and (was.stage != :calling or encore.is_over() or identical(encore, was))
   } else {
     @encore is none
@@ -306,9 +307,9 @@ pub fn Round.start_encore(edit self, seed: Int) {
 }
 
 fn Round.go_on_with_encore(edit self) {
-  is_short = @is_short()
+  lacks_sparks = @lacks_sparks()
   if edit @encore is some(encore) {
-    encore.go_on(@seats, @band.ringing(), is_on_beat(@band.clock), is_short)
+    encore.go_on(@seats, @band.ringing(), is_on_beat(@band.clock), lacks_sparks)
   }
 }
 
@@ -334,7 +335,7 @@ fn ticked_band(start: Band, crowds: [Int]) -> Band {
 fn ticked_encore(start: Encore, before: Band, after: Round) -> Encore {
   var encore = start
   encore.listen(before.ringing(), after.band.clock)
-  is_short = after.spark_count() < after.seats.sum(seat => seat.need)
-  encore.go_on(after.seats, after.band.ringing(), after.band.clock % 24 == 0, is_short)
+  lacks_sparks = after.spark_count() < after.seats.sum(seat => seat.need)
+  encore.go_on(after.seats, after.band.ringing(), after.band.clock % 24 == 0, lacks_sparks)
   encore
 }

@@ -163,12 +163,12 @@ test "yogurt is harmless once it has soaked in" {
 test "too much yogurt leaves too few sparks for a chorus" {
   var round = bitten(:ghost)
   for x in [340.0, 430.0, 520.0] {
-    expect not round.is_too_cool()
+    expect not round.is_lost_to_yogurt()
     round.spoon_yogurt(vec2(x, 680.0))
   }
 
   round.spoon_yogurt(vec2(430.0, 590.0))
-  expect round.sparks_needed() == 590 and round.is_too_cool()
+  expect round.sparks_needed() == 590 and round.is_lost_to_yogurt()
 }
 
 fn spoon_until_short(edit round: Round) {
@@ -180,22 +180,22 @@ fn spoon_until_short(edit round: Round) {
 test "yogurt in the last beat before the chorus doesn't make the round count as lost" {
   var round = in_the_last_bar(:ghost, 80)
   spoon_until_short(edit round)
-  was_too_cool = round.is_too_cool()
+  was_lost = round.is_lost_to_yogurt()
   idle(edit round, 1)
   expect round.band.is_in_chorus()
-  expect not was_too_cool
+  expect not was_lost
 }
 
 test "wherever in the last bar the sparks run short, the round is won or lost, and never both" {
   set_time_limit(120s)
   var start = in_the_last_bar(each(Pepper.jalapeno, Pepper.ghost), 1)
   while not start.band.is_in_chorus() {
-    var round = copy start, was_too_cool = false
+    var round = copy start, was_lost = false
     spoon_until_short(edit round)
     for tick in 0..=30 {
-      expect round.is_too_cool() or not was_too_cool
-      expect tick < 24 or round.is_too_cool() != round.band.is_in_chorus()
-      was_too_cool = round.is_too_cool()
+      expect round.is_lost_to_yogurt() or not was_lost
+      expect tick < 24 or round.is_lost_to_yogurt() != round.band.is_in_chorus()
+      was_lost = round.is_lost_to_yogurt()
       round.tick(none)
     }
 

@@ -43,7 +43,7 @@ pub view Banner() {
         <button class="primary" on.click={game.serve(@pepper)}>"Play it again"</button>
       }
     </section>
-  } else if game.round.is_too_cool() {
+  } else if game.round.is_lost_to_yogurt() {
     <section class="panel banner" aria-label="Result">
       <hgroup>
         <h2>"Too much yogurt"</h2>

@@ -11,6 +11,20 @@ const comfortable_spare = 200
 
 pub data Advice { text: Text, is_warning: Bool = false }
 
+type Topic =
+  | call_met
+  | spoon
+  | leader
+  | bite
+  | chorus
+  | encore_over
+  | lost
+  | last_bar
+  | numb(Player)
+  | warning
+  | call(Encore)
+  | opening
+
 table opening(pepper: Pepper) -> Str {
   :jalapeno      => "Press on the sparks, and drag a herd into each ring. Its tag says how many it needs."
   :cayenne       => "The spiky ring is touchy. Park a herd just outside it, and sweep it in last."
@@ -22,20 +36,22 @@ table opening(pepper: Pepper) -> Str {
 
 // `has_leader` is true while the bandleader is playing.
 pub fn advice(round: Round, has_spoon: Bool = false, has_leader: Bool = false) -> Advice {
+  // Each of these comes before a numb ring, and so before the warning.
+  spec is_bar_or_chorus = round.band.together > 0 or round.is_call_met()
+  spec is_busy = has_spoon or has_leader or is_bar_or_chorus or round.is_encore_over()
+
   // It warns just when the rings can still be filled, but barely, and there's nothing else to say.
   spec is_barely_enough = 0 <= round.spark_count() - round.seats.sum(seat => seat.need) < 200
   spec is_overwhelmed = any i in 0..round.seats.size { needs_rescue(round, i) }
-  spec has_encore_news = round.is_call_met() or round.is_encore_over()
-  spec has_urgent_news = has_spoon or has_leader or round.band.together > 0 or has_encore_news
-  claim result.is_warning == (is_barely_enough and not has_urgent_news and not is_overwhelmed)
+  claim result.is_warning == (is_barely_enough and not is_busy and not is_overwhelmed)
 
   // Nobody is warned who has lost nothing to yogurt, or whose round is already won or lost.
   claim if result.is_warning {
     round.quenched > 0 and not round.band.is_in_chorus() and not round.is_lost_to_yogurt()
   }
 
-  // With no other news, it names the first ring that needs a rescue, or else gives the call.
-  spec is_calm = round.is_bitten and not round.is_lost_to_yogurt() and not has_urgent_news
+  // When all else is calm, it names the first ring that needs a rescue, or else gives the call.
+  spec is_calm = round.is_bitten and not round.is_lost_to_yogurt() and not is_busy
   claim every i, seat in round.seats {
     if is_calm and needs_rescue(round, i) and not (any j in 0..i { needs_rescue(round, j) }) {
       result.text.starts_with("{seat.player.title}: numb!")
@@ -54,13 +70,13 @@ pub fn advice(round: Round, has_spoon: Bool = false, has_leader: Bool = false) -
     }
   }
 
-  if news(round, has_spoon, has_leader) is some(text) { return Advice { text } }
-  if has_little_to_spare(round) {
-    return Advice { text: warning(spare(round)), is_warning: true }
+  topic = first_topic(round, has_spoon, has_leader)
+  text = words(topic, round)
+  if has_spoon and not round.band.is_in_chorus() {
+    return Advice { text: "{text} Sparks to spare: {spare(round)}." }
   }
 
-  if round.encore is some(encore) { return Advice { text: announcement(round, encore) } }
-  Advice { text: opening(round.pepper) }
+  Advice { text, is_warning: topic is :warning }
 }
 
 // Whether a ring is numb and crowded, and has to play, which in an encore takes an open call.
@@ -73,6 +89,54 @@ spec fn needs_rescue(round: Round, seat: Int) -> Bool {
   }
 
   is_wanted and alarm.phase == :numb and round.crowds()[seat] >= alarm.need
+}
+
+// This is the order in which advice comes.
+fn first_topic(round: Round, has_spoon: Bool, has_leader: Bool) -> Topic {
+  if round.is_call_met() { return :call_met }
+  if has_spoon { return :spoon }
+  if has_leader { return :leader }
+  if not round.is_bitten { return :bite }
+  if round.band.is_in_chorus() { return :chorus }
+  if round.is_encore_over() { return :encore_over }
+  if round.is_lost_to_yogurt() { return :lost }
+  if round.band.together > 0 { return :last_bar }
+  if first_numb(round) is some(player) { return :numb(player) }
+  if has_little_to_spare(round) { return :warning }
+  if round.encore is some(encore) { return :call(encore) }
+  :opening
+}
+
+// In an encore, a silent ring is only a problem while a call wants it.
+fn first_numb(round: Round) -> Player? {
+  missing = readings(round).first_where(reading => {
+    reading.status() == :numb and (round.encore is none or reading.is_called == true)
+  })
+
+  missing?.seat.player
+}
+
+fn words(topic: Topic, round: Round) -> Text {
+  match topic {
+    :call_met => "That's the call! Hold it for one bar."
+    :spoon =>
+      "Drop the yogurt on the middle of a ring to refresh it. Every spark that it touches is lost."
+    :leader => "The bandleader is showing you how. Press on the tongue to take over."
+    :bite => "Bite the chili, herd its sparks into the rings, and get the whole band playing."
+    :chorus => "Full chorus! The band plays on for as long as you like."
+    :encore_over if round.offers_encore() =>
+      "The encore is over. Choose “Encore again” for another go at the calls."
+    :encore_over => "The encore is over. Play the pepper again for another."
+    :lost => "The yogurt has left too few sparks for a full chorus."
+    :last_bar => "That's everyone! Hold it for one bar."
+    :numb(player) => {
+      other_way = if has_little_to_spare(round) { "" } else { ", or spoon on yogurt" }
+      "{player.title}: numb! Drag the sparks out for a rest{other_way}."
+    }
+    :warning => warning(spare(round))
+    :call(encore) => announcement(round, encore)
+    :opening => opening(round.pepper)
+  }
 }
 
 fn announcement(round: Round, encore: Encore) -> Text {
@@ -91,59 +155,4 @@ fn has_little_to_spare(round: Round) -> Bool { spare(round) < comfortable_spare 
 fn warning(count: Int) -> Text {
   sparks: Text = if count == 0 { "No sparks" } else { "Only {count.with_noun("spark", "sparks")}" }
   "{sparks} to spare, so a full chorus will be hard. Gather the strays, or start over."
-}
-
-// What there is to say about this very moment, if anything.
-fn news(round: Round, has_spoon: Bool, has_leader: Bool) -> Text? {
-  hold = "That's the call! Hold it for one bar."
-  if has_spoon {
-    how = if round.is_call_met() {
-      hold
-    } else {
-      "Drop the yogurt on the middle of a ring to refresh it. Every spark that it touches is lost."
-    }
-
-    if round.band.is_in_chorus() { return how }
-    return "{how} Sparks to spare: {spare(round)}."
-  }
-
-  if round.is_call_met() { return hold }
-
-  if has_leader {
-    return "The bandleader is showing you how. Press on the tongue to take over."
-  }
-
-  if not round.is_bitten {
-    return "Bite the chili, herd its sparks into the rings, and get the whole band playing."
-  }
-
-  if round.band.is_in_chorus() {
-    return "Full chorus! The band plays on for as long as you like."
-  }
-
-  if round.is_encore_over() {
-    if round.offers_encore() {
-      return "The encore is over. Choose “Encore again” for another go at the calls."
-    }
-
-    return "The encore is over. Play the pepper again for another."
-  }
-
-  if round.is_lost_to_yogurt() {
-    return "The yogurt has left too few sparks for a full chorus."
-  }
-
-  if round.band.together > 0 { return "That's everyone! Hold it for one bar." }
-
-  // In an encore, a silent ring is only a problem while a call wants it.
-  missing = readings(round).first_where(reading => {
-    reading.status() == :numb and (round.encore is none or reading.is_called == true)
-  })
-
-  if missing is some(numb) {
-    other_way = if has_little_to_spare(round) { "" } else { ", or spoon on yogurt" }
-    return "{numb.seat.player.title}: numb! Drag the sparks out for a rest{other_way}."
-  }
-
-  none
 }

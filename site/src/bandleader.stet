@@ -1,6 +1,6 @@
 // A computer player. It only drags the ripple, with one hand and at a person's pace, so when it
 // wins it has shown that the tongue can be won.
-import ./errand { Errand }
+import ./errand { Errand, Reserve }
 import ./plane { Circle, Point, at_most, distance }
 import ./round { Round }
 
@@ -9,12 +9,22 @@ const dragging_speed = 8.0
 const pause_ticks = 8
 
 // It fetches this many more sparks than it needs, since some drop off on the way.
-const spare_sparks = 30
+const fetching_margin = 30
 
 // A parked herd needs a few extra too, since there will be no time to top it up.
 const parking_margin = 12
 
 type Step = thinking | reaching(Errand) | dragging(Point) | pausing(ticks_left: Int)
+
+// What it's working toward, and how.
+data Aim {
+  // The seats to set off. It keeps the others silent.
+  called: List<Bool>,
+  // Whether it takes sparks from herds that are too big or not called, as well as loose ones.
+  borrows: Bool = false,
+  // Whether the sparks that have drifted from a parked herd into its ring still count toward it.
+  counts_drift: Bool = false,
+}
 
 pub type Bandleader {
   pub readonly hand: Point,
@@ -22,15 +32,14 @@ pub type Bandleader {
   step: Step = :pausing(3 * pause_ticks),
   // Once every herd is waiting in its place, it sweeps the parked ones in.
   is_finale: Bool = false,
-  // The seats that it's working to set off. It keeps the others silent.
-  called: List<Bool>,
+  aim: Aim,
 }
 
 pub fn Bandleader.new(round: Round) -> Bandleader {
   Bandleader {
     hand: round.pepper.bite_point(),
     waiting_places: errand.waiting_places(round),
-    called: List.filled(round.seats.size, true),
+    aim: full_chorus(round),
   }
 }
 
@@ -52,13 +61,22 @@ fn Bandleader.approach(edit self, goal: Point, speed: F64) -> Bool {
   distance(@hand, goal) < 1.0
 }
 
+fn full_chorus(round: Round) -> Aim { Aim { called: List.filled(round.seats.size, true) } }
+
+// Only this asks whether there's an encore. It has no aim between calls.
+fn aim_in(round: Round) -> Aim? {
+  encore = round.encore else return full_chorus(round)
+  if encore.stage != :calling { return none }
+
+  // Call after call uses up the loose sparks, and gives a parked herd time to drift.
+  Aim { called: encore.called, borrows: true, counts_drift: true }
+}
+
 fn Bandleader.plan(edit self, round: Round) -> Errand? {
-  if round.encore is some(encore) {
-    if encore.stage != :calling { return none }
-    if encore.called != @called {
-      @called = encore.called
-      @is_finale = false
-    }
+  aim = try aim_in(round)
+  if aim != @aim {
+    @aim = aim
+    @is_finale = false
   }
 
   // Water undoes the parking, so it calls off the finale.
@@ -73,60 +91,48 @@ fn Bandleader.plan(edit self, round: Round) -> Errand? {
     @is_finale = true
   }
 
-  if @hush(round) is some(hush) { return hush }
-  if @rescue(round) is some(rescue) { return rescue }
+  if @drag_out(round) is some(next) { return next }
 
   index = try @neediest(round)
-  goals = @goals(round)
-  wanted = @shortfall(round, index) + spare_sparks
-  errand.fetch(round, goals[index], wanted, goals, spares: @spares(round))
+  wanted = @shortfall(round, index) + fetching_margin
+  reserves = @reserves(round)
+  errand.fetch(round, reserves[index].place, wanted, reserves)
 }
 
-// An encore's calls use up the loose sparks, so it borrows from herds that are too big or not
-// called.
-fn Bandleader.spares(self, round: Round) -> List<Int> {
-  if round.encore is none { return [] }
-
+fn Bandleader.reserves(self, round: Round) -> List<Reserve> {
   goals = @goals(round)
   List.filled_by(goals.size, i => {
-    kept = if @called[i] { round.seats[i].need + parking_margin } else { 0 }
-    max(round.flock.count_in(goals[i]) - kept, 0)
+    kept = if @aim.called[i] { round.seats[i].need + parking_margin } else { 0 }
+    surplus = if @aim.borrows { max(round.flock.count_in(goals[i]) - kept, 0) } else { 0 }
+    Reserve { place: goals[i], surplus }
   })
 }
 
 fn Bandleader.called_seats(self) -> List<Int> {
-  List.filled_by(@called.size, i => i).filter(i => @called[i])
-}
-
-// Drags the herd out of a ring that isn't called for.
-fn Bandleader.hush(self, round: Round) -> Errand? {
-  for i, seat in round.seats {
-    if @called[i] or round.flock.count_in(seat.ring()) < seat.need { continue }
-
-    to = if seat.is_touchy() { @waiting_places[i].center } else { round.pepper.bite_point() }
-    return Errand { from: seat.ring().center, to }
-  }
-
-  none
+  List.filled_by(@aim.called.size, i => i).filter(i => @aim.called[i])
 }
 
 fn Bandleader.goals(self, round: Round) -> List<Circle> {
   if @is_finale { round.seats.map(seat => seat.ring()) } else { @waiting_places }
 }
 
-// Drags a herd back out of a touchy ring that it has got into too soon, or out of a numb one.
-fn Bandleader.rescue(self, round: Round) -> Errand? {
-  if @is_finale { return none }
+// Drags the herd out of the first crowded ring that should be empty.
+fn Bandleader.drag_out(self, round: Round) -> Errand? {
+  index = try @seats_to_empty(round).first_where(i => {
+    round.flock.count_in(round.seats[i].ring()) >= round.seats[i].need
+  })
 
-  for i, seat in round.seats {
-    if round.flock.count_in(seat.ring()) < seat.need { continue }
+  seat = round.seats[index]
+  to = if seat.is_touchy() { @waiting_places[index].center } else { round.pepper.bite_point() }
+  Errand { from: seat.ring().center, to }
+}
 
-    from = seat.ring().center
-    if seat.is_touchy() { return Errand { from, to: @waiting_places[i].center } }
-    if needs_rest(round, i) { return Errand { from, to: round.pepper.bite_point() } }
-  }
+// The rings that aren't called come first. Then, until the finale, come the touchy and numb ones.
+fn Bandleader.seats_to_empty(self, round: Round) -> List<Int> {
+  uncalled = List.filled_by(@aim.called.size, i => i).filter(i => not @aim.called[i])
+  if @is_finale { return uncalled }
 
-  none
+  uncalled + @called_seats().filter(i => round.seats[i].is_touchy() or needs_rest(round, i))
 }
 
 // Whether a seat's herd has to keep out of its waiting place, because that's a numb ring.
@@ -148,7 +154,6 @@ fn Bandleader.shortfall(self, round: Round, index: Int) -> Int {
   missing = seat.need - round.flock.count_in(@goals(round)[index])
   if @is_finale or not seat.is_touchy() { return missing }
 
-  // A herd that has been parked for several calls has partly drifted into its ring.
-  drifted = if round.encore is none { 0 } else { round.flock.count_in(seat.ring()) }
+  drifted = if @aim.counts_drift { round.flock.count_in(seat.ring()) } else { 0 }
   missing + parking_margin - drifted
 }

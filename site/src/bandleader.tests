@@ -53,7 +53,7 @@ test "after a gulp in the finale, the bandleader parks again before it rings a t
 // Tops up the last `count` rings, which are the quickest to tire, until they're all numb at once.
 fn overwhelm(edit round: Round, count: Int) {
   first = round.seats.size - count
-  rings = round.seats.map(seat => seat.ring())
+  rings = round.seats.map(seat => Reserve { place: seat.ring() })
   while round.band.alarms[first..].any(alarm => alarm.phase != :numb) {
     expect round.band.clock < 600 * 24
     round.tick(none)

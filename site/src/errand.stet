@@ -47,23 +47,20 @@ fn clearance(spot: Point, obstacles: [Circle]) -> F64 {
   obstacles.map(circle => distance(spot, circle.center) - circle.radius).min() else F64.infinity()
 }
 
-// The drag that brings nearest to `wanted` sparks to `goal`, while robbing the `taken` places
-// least. `spares` has how many sparks each of those can give up without being robbed, if any can.
-pub fn fetch(
-  round: Round,
-  goal: Circle,
-  wanted: Int,
-  taken: [Circle],
-  spares: [Int] = [],
-) -> Errand? {
+// A place whose sparks are spoken for, apart from a surplus that it can give up.
+pub data Reserve { place: Circle, surplus: Int = 0 }
+
+// The drag that brings nearest to `wanted` sparks to `goal`, while robbing the reserves least.
+pub fn fetch(round: Round, goal: Circle, wanted: Int, reserves: [Reserve]) -> Errand? {
+  taken = reserves.map(reserve => reserve.place)
   outside = round.flock.sparks.map(spark => spark.position).filter(point => not goal.has(point))
   free = outside.filter(point => not taken.any(place => place.has(point)))
   herds = List.filled_by(taken.size, i => {
     members = outside.filter(point => taken.find_where(place => place.has(point)) == i)
-    Herd { members, spare: spares.get(i) else 0 }
+    Herd { members, surplus: reserves[i].surplus }
   })
 
-  starts = free + herds.filter(herd => herd.spare > 0).flat_map(herd => herd.members)
+  starts = free + herds.filter(herd => herd.surplus > 0).flat_map(herd => herd.members)
   var errands = List<Errand>()
   for i in 0..starts.size by 6 { errands.push(Errand { from: starts[i], to: goal.center }) }
 
@@ -71,12 +68,12 @@ pub fn fetch(
     var haul = free.count(point => errand.sweeps(point)), robbed = 0
     for herd in herds {
       swept = herd.members.count(point => errand.sweeps(point))
-      haul += min(swept, herd.spare)
-      robbed += max(swept - herd.spare, 0)
+      haul += min(swept, herd.surplus)
+      robbed += max(swept - herd.surplus, 0)
     }
 
     F64((haul - wanted).abs() + 2 * robbed) + distance(errand.from, errand.to) / 40.0
   })
 }
 
-data Herd { members: List<Point>, spare: Int }
+data Herd { members: List<Point>, surplus: Int }

@@ -49,7 +49,7 @@ fn close_help() {
 }
 
 view Advice() {
-  live given = advice(game.round, has_spoon: game.has_spoon, has_leader: game.leader is not none)
+  live given = advice(game.round, has_spoon: game.has_spoon, has_leader: game.has_leader)
 
   <p class="panel advice" class.running-short={@given.is_warning} role="status">{@given.text}</p>
 }

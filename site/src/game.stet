@@ -21,14 +21,19 @@ var pressed_point: Point? = none
 pub var has_spoon = false
 
 // How things stood when this round was won.
-pub data Win { ticks: Int, sparks: Int, is_leaders: Bool }
+pub data Win { ticks: Int, sparks: Int }
 
 pub var win: Win? = none
 
-// The computer player, while it's showing how it's done. A round that it has helped with sets no
-// record.
-pub var leader: Bandleader? = none
-pub var was_helped = false
+// The bandleader's share in a round that began with Show me.
+data Demonstration {
+  // This is none once the player has taken over, and after the chorus or an encore has ended.
+  leader: Bandleader?,
+  // If the chorus was its own, it comes back for every encore.
+  has_won: Bool = false,
+}
+
+var demonstration: Demonstration? = none
 
 pub var is_paused = false
 pub var is_help_open = false
@@ -38,14 +43,18 @@ live saved_records = storage.slot("records", Records {})
 pub live bests = @saved_records.value
 pub live is_under_way = @round.is_bitten and not @is_paused and not @is_help_open
 pub live readings = reading.readings(@round)
+pub live leaders_hand: Point? = @demonstration?.leader?.hand
+pub live has_leader = @leaders_hand is not none
+
+// A round that the bandleader has helped with sets no record, even if it's taken over.
+pub live was_helped = @demonstration is not none
 
 // Puts an unbitten pepper on a clean tongue.
 pub fn serve(pepper: Pepper) {
   @round = Round(pepper)
   @progress = 0.0
   @win = none
-  @leader = none
-  @was_helped = false
+  @demonstration = none
   @is_paused = false
   @has_spoon = false
 }
@@ -58,16 +67,15 @@ pub fn bite() {
 pub fn demonstrate() {
   serve(@round.pepper)
   bite()
-  @leader = Bandleader(@round)
-  @was_helped = true
+  @demonstration = Demonstration { leader: Bandleader(@round) }
 }
 
 pub fn start_encore() {
   if not @is_under_way or not @round.offers_encore() { return }
 
   @round.start_encore(Random.below(Int.max_value()))
-  if @win is some(win) and win.is_leaders {
-    @leader = Bandleader(@round)
+  if edit @demonstration is some(shown) and shown.has_won {
+    shown.leader = Bandleader(@round)
     @round.drop_ripple()
   }
 }
@@ -96,10 +104,10 @@ pub fn press_at(point: Point) {
 }
 
 fn dismiss_leader() {
-  if @leader is none { return }
-
-  @leader = none
-  @round.drop_ripple()
+  if edit @demonstration is some(shown) and shown.leader is not none {
+    shown.leader = none
+    @round.drop_ripple()
+  }
 }
 
 // The ripple goes at once. If it waited for a tick, a quick second press would drag it over there.
@@ -120,12 +128,21 @@ pub fn advance(seconds: F64) {
 }
 
 fn tick() {
-  hand = if edit @leader is some(leader) { leader.play(@round) } else { @pressed_point }
+  hand = next_press()
   @round.tick(hand)
   playback.band(@round, @readings)
   if @win is none and @round.band.is_in_chorus() { celebrate() }
   if @round.encore is some(encore) and encore.verdict?.tick == @round.band.clock { settle(encore) }
   if @round.is_encore_over() { dismiss_leader() }
+}
+
+// Moves the bandleader's hand, if it's playing, and returns where the cloth is pressed.
+fn next_press() -> Point? {
+  if edit @demonstration is some(shown) and edit shown.leader is some(leader) {
+    return leader.play(@round)
+  }
+
+  @pressed_point
 }
 
 // A call has just been answered or missed.
@@ -139,7 +156,8 @@ fn settle(encore: Encore) {
 
 fn celebrate() {
   (pepper, ticks) = (@round.pepper, @round.band.clock)
-  @win = Win { ticks, sparks: @round.spark_count(), is_leaders: @leader is not none }
+  @win = Win { ticks, sparks: @round.spark_count() }
+  if edit @demonstration is some(shown) { shown.has_won = shown.leader is not none }
   if not @was_helped { @saved_records.change(it => it.add(pepper, ticks)) }
   dismiss_leader()
   playback.effect(:cheer)

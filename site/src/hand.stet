@@ -18,8 +18,8 @@ var held_keys = Set<Text>()
 var is_in_sight = false
 var position: Point = vec2(F64(tongue.middle), F64(tongue.root + tongue.tip) / 2.0)
 
-pub live cursor: Cursor = if game.leader is some(leader) and not game.has_spoon {
-  :bandleader(leader.hand)
+pub live cursor: Cursor = if game.leaders_hand is some(point) and not game.has_spoon {
+  :bandleader(point)
 } else if not game.is_under_way {
   :hidden
 } else if game.has_spoon {
@@ -54,7 +54,7 @@ fn point_of(event: PointerEvent) -> Point {
 // has just gone, even if it's too late for a double click. Show me's button is off the picture, so
 // before the chorus any press takes over.
 fn must_press_on_tongue() -> Bool {
-  game.has_spoon or (game.leader is not none and game.round.encore is not none)
+  game.has_spoon or (game.has_leader and game.round.encore is not none)
 }
 
 pub fn press(event: PointerEvent) {

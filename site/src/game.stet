@@ -158,7 +158,7 @@ fn celebrate() {
   (pepper, ticks) = (@round.pepper, @round.band.clock)
   @win = Win { ticks, sparks: @round.spark_count() }
   if edit @demonstration is some(shown) { shown.has_won = shown.leader is not none }
-  if not @was_helped { @saved_records.change(it => it.add(pepper, ticks)) }
+  if not @was_helped { @saved_records.change(it => it.add_time(pepper, ticks)) }
   dismiss_leader()
   playback.effect(:cheer)
 }

@@ -9,15 +9,16 @@ type Score = Int where it >= 0
 pub data Records { best_ticks: Map<Text, Ticks> = Map(), best_scores: Map<Text, Score> = Map() }
 pub Records is Json
 
-pub fn Records.best(self, pepper: Pepper) -> Int? { Int(try @best_ticks.get(pepper.name)) }
+// In ticks.
+pub fn Records.best_time(self, pepper: Pepper) -> Int? { Int(try @best_ticks.get(pepper.name)) }
 
-pub fn Records.add(edit self, pepper: Pepper, ticks: Int) {
+pub fn Records.add_time(edit self, pepper: Pepper, ticks: Int) {
   require ticks >= 0
-  claim @best(pepper) == min(ticks, (old @best(pepper)) else ticks)
-  claim every other: Pepper { other == pepper or @best(other) == old @best(other) }
+  claim @best_time(pepper) == min(ticks, (old @best_time(pepper)) else ticks)
+  claim every other: Pepper { other == pepper or @best_time(other) == old @best_time(other) }
   claim identical(@best_scores, old @best_scores)
 
-  @best_ticks[pepper.name] = min(ticks, @best(pepper) else ticks)
+  @best_ticks[pepper.name] = min(ticks, @best_time(pepper) else ticks)
 }
 
 pub fn Records.best_score(self, pepper: Pepper) -> Int { @best_scores.get(pepper.name) else 0 }

@@ -16,7 +16,7 @@ pub view Pantry() {
 
   <nav class="panel pantry" aria-label="Peppers">
     for pepper in Pepper.all {
-      best = game.bests.best(pepper).map(ticks => time_text(pepper, ticks))
+      best = game.bests.best_time(pepper).map(ticks => time_text(pepper, ticks))
       score = game.bests.best_score(pepper)
       encore_tip: Text = if score > 0 { ". Your best encore: {score}" } else { "" }
 

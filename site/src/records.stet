@@ -15,7 +15,10 @@ pub fn Records.best_time(self, pepper: Pepper) -> Int? { Int(try @best_ticks.get
 pub fn Records.add_time(edit self, pepper: Pepper, ticks: Int) {
   require ticks >= 0
   claim @best_time(pepper) == min(ticks, (old @best_time(pepper)) else ticks)
-  claim every other: Pepper { other == pepper or @best_time(other) == old @best_time(other) }
+  claim every other: Pepper {
+    other == pepper or @best_time(other) == old @best_time(other)
+  }
+
   claim identical(@best_scores, old @best_scores)
 
   @best_ticks[pepper.name] = min(ticks, @best_time(pepper) else ticks)
